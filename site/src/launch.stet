@@ -1,0 +1,17 @@
+// What the player chooses for a toss. The settings are whole numbers, so that a toss can be written
+// down and repeated exactly.
+
+pub const lowest_setting = 800
+pub const highest_setting = 4000
+
+pub type Setting = Int where lowest_setting <= it <= highest_setting
+
+// The speed is in millimeters a second, and the spin is in degrees a second.
+pub data Launch { speed: Setting, spin: Setting }
+
+// The bounce is the share of its speed that a point of the coin keeps when it hits the surface.
+pub table Surface | title: Str | bounce: F64 | friction: F64 {
+  felt            | "Felt"     | 0.18        | 0.55
+  wood            | "Wood"     | 0.38        | 0.3
+  stone           | "Stone"    | 0.55        | 0.2
+}
