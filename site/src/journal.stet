@@ -1,0 +1,115 @@
+// The player's tosses, and what their calls have earned.
+import ./coin { Face }
+import ./launch { Launch, Surface }
+import ./patch { Patch }
+import ./toss { outcome }
+
+const smallest_radius = 320
+const radius_per_streak = 80
+const longest_rewarded_streak = 4
+const edge_radius = 1100
+
+pub data Attempt { surface: Surface, launch: Launch, call: Face? }
+
+pub data Entry {
+  attempt: Attempt,
+  face: Face,
+  patch: Patch?,
+  // Whether the same toss had been made before.
+  is_repeat: Bool,
+  // How many blind calls in a row had been right, once this toss was over. A call is blind if its
+  // toss isn't a repeat, and isn't in a patch.
+  streak: Size,
+}
+
+pub type Journal { pub readonly entries: List<Entry> }
+  // Each result is that of a full toss.
+  claim every entry in @entries {
+    entry.face == outcome(entry.attempt.surface, entry.attempt.launch)
+  }
+  // A right call earns a patch, and nothing else does.
+  claim every entry in @entries {
+    (entry.patch is not none) == (entry.attempt.call == some(entry.face))
+  }
+  // A patch is around its toss, and is never a token one.
+  claim every entry in @entries {
+    if entry.patch is some(patch) { patch.center == entry.attempt.launch and patch.radius >= 320 }
+  }
+
+// The player never sees the same toss land in two ways.
+pub proof fn never_contradicts_itself(journal: Journal) {
+  claim every a in journal.entries {
+    every b in journal.entries {
+      if a.attempt.surface == b.attempt.surface and a.attempt.launch == b.attempt.launch {
+        a.face == b.face
+      }
+    }
+  }
+}
+
+pub fn Journal.new() -> Journal { Journal { entries: [] } }
+
+pub fn Journal.record(edit self, attempt: Attempt) {
+  claim @entries.size == old @entries.size + 1 and @entries[@entries.size - 1].attempt == attempt
+  claim every i, entry in old @entries { @entries[i] == entry }
+
+  (surface, launch) = (attempt.surface, attempt.launch)
+  face = outcome(surface, launch)
+  is_repeat = @result_of(surface, launch) is not none
+  var entry = Entry { attempt, face, patch: none, is_repeat, streak: @streak() }
+  if attempt.call == some(face) {
+    is_blind = @is_blind(surface, launch)
+    if is_blind { entry.streak += 1 }
+    entry.patch = Patch {
+      center: launch,
+      radius: reward(face, if is_blind { entry.streak } else { 0 }),
+    }
+  } else if attempt.call is not none {
+    entry.streak = 0
+  }
+
+  @entries.push(entry)
+}
+
+fn reward(face: Face, streak: Size) -> Int {
+  if face == :edge { return edge_radius }
+  smallest_radius + radius_per_streak * min(streak, longest_rewarded_streak)
+}
+
+// Makes this the journal of exactly these attempts. It's usually just a toss behind them, and then
+// the earlier ones aren't simulated again.
+pub fn Journal.catch_up(edit self, attempts: [Attempt]) {
+  claim @entries.size == attempts.size
+  claim every i, attempt in attempts { @entries[i].attempt == attempt }
+
+  if not @is_start_of(attempts) { @entries.clear() }
+  while @entries.size < attempts.size { @record(attempts[@entries.size]) }
+}
+
+fn Journal.is_start_of(self, attempts: [Attempt]) -> Bool {
+  if @entries.size > attempts.size { return false }
+  for i, entry in @entries {
+    if entry.attempt != attempts[i] { return false }
+  }
+
+  true
+}
+
+pub fn Journal.streak(self) -> Size { @entries.last()?.streak else 0 }
+
+pub fn Journal.entries_on(self, surface: Surface) -> List<Entry> {
+  @entries.filter(entry => entry.attempt.surface == surface)
+}
+
+pub fn Journal.patches(self, surface: Surface) -> List<Patch> {
+  @entries.filter_map(entry => if entry.attempt.surface == surface { entry.patch } else { none })
+}
+
+// How this toss landed, if the player has made it.
+pub fn Journal.result_of(self, surface: Surface, launch: Launch) -> Face? {
+  @entries.first_where(it => it.attempt.surface == surface and it.attempt.launch == launch)?.face
+}
+
+pub fn Journal.is_blind(self, surface: Surface, launch: Launch) -> Bool {
+  @result_of(surface, launch) is none and not @patches(surface).any(patch => patch.covers(launch))
+}
