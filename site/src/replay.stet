@@ -1,0 +1,22 @@
+// Plays back a toss that has been simulated, so the frame rate can't affect how it lands.
+import ./coin { Coin }
+import ./toss { Toss }
+
+// Where the coin is at any time. Between two steps it follows a parabola, which is exact in flight.
+pub fn coin_at(toss: Toss, time: F64) -> Coin {
+  next = toss.path.partition_point(coin => coin.time <= time)
+  if next == 0 { return toss.path[0] }
+  before = toss.path[next - 1]
+  after = toss.path.get(next) else return before
+
+  seconds = after.time - before.time
+  share = (time - before.time) / seconds
+  coasting = before.velocity * seconds
+  bend = after.center - before.center - coasting
+  Coin {
+    ..before,
+    time,
+    center: before.center + coasting * share + bend * (share * share),
+    angle: before.angle + (after.angle - before.angle) * share,
+  }
+}
