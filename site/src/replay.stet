@@ -2,6 +2,11 @@
 import ./coin { Coin }
 import ./toss { Toss }
 
+// A replay lingers this long on the coin at rest, while the camera closes in.
+const lingering_seconds = 0.1
+
+pub fn end_time(toss: Toss) -> F64 { toss.duration() + lingering_seconds }
+
 // Where the coin is at any time. Between two steps it follows a parabola, which is exact in flight.
 pub fn coin_at(toss: Toss, time: F64) -> Coin {
   next = toss.path.partition_point(coin => coin.time <= time)

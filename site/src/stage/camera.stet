@@ -17,9 +17,9 @@ pub data Camera { focus: Vec3<F64>, scale: F64, size: Vec2<F64> }
 // Pulls back as the coin rises, and closes in as it settles.
 pub fn Camera.following(toss: Toss, time: F64, size: Vec2<F64>) -> Camera {
   center = steadied_center(toss, time)
-  meters_shown = 0.125 + 0.85 * center.y
+  meters_shown = 0.105 + 0.85 * center.y
   Camera {
-    focus: vec3(center.x, 0.012 + 0.62 * center.y, 0.0),
+    focus: vec3(center.x, 0.008 + 0.62 * center.y, 0.0),
     scale: min(size.x, size.y) / meters_shown,
     size,
   }

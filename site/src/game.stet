@@ -1,0 +1,52 @@
+// The state of play: what the player has chosen, and how far the toss has got.
+import ./coin { Face }
+import ./journal { Attempt, Journal }
+import ./launch { Launch, Surface }
+import ./replay
+import ./toss { Toss }
+
+const slow_motion_rate = 0.33
+
+// A hidden tab gets no frames, so a longer gap than this counts as this long.
+const longest_frame_ms = 100.0
+
+pub type Phase = ready | tumbling(seconds: F64) | landed
+
+pub var surface = Surface.felt
+pub var launch = Launch { speed: 2500, spin: 2000 }
+pub var call: Face? = Face.heads
+pub var phase = Phase.ready
+pub var journal = Journal()
+
+pub live toss = Toss(@surface, @launch)
+pub live is_tumbling = @phase is :tumbling(_)
+
+// The moment of the toss that the stage shows.
+pub live time = match @phase {
+  :ready => 0.0
+  :tumbling(seconds) => seconds
+  :landed => replay.end_time(@toss)
+}
+
+pub fn start_toss() {
+  if not @is_tumbling { @phase = :tumbling(0.0) }
+}
+
+task tumble {
+  run while @is_tumbling
+
+  var last_frame = await Window.next_frame()
+  while @time < replay.end_time(@toss) {
+    now = await Window.next_frame()
+    @phase = :tumbling(@time + min(now - last_frame, longest_frame_ms) / 1000.0 * slow_motion_rate)
+    last_frame = now
+  }
+
+  land()
+}
+
+// A toss counts from the moment that the coin is shown at rest.
+fn land() {
+  @journal.record(Attempt { surface: @surface, launch: @launch, call: @call })
+  @phase = :landed
+}
