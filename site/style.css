@@ -13,9 +13,75 @@
   --font-heading: "Iowan Old Style", "Palatino Linotype", Palatino, Georgia, serif;
 }
 
-body { background: #171b22 }
+/* The frame */
 
-main { max-width: 90rem; margin-inline: auto; padding: 1rem 1.5rem 2rem }
+main {
+  display: grid;
+  grid-template-columns: minmax(0, 1fr);
+  gap: 0.9rem 1.75rem;
+  max-width: 96rem;
+  margin-inline: auto;
+  padding: 0.9rem 1.5rem 1.25rem;
+}
+main > header { grid-column: 1 / -1; display: flex; align-items: center; gap: 0.25rem }
+hgroup { flex: 1; display: flex; flex-flow: row wrap; align-items: baseline; gap: 0 1rem }
+h1 { font-size: 1.85rem; color: var(--chalk) }
 
-.stage { position: relative; height: 26rem; overflow: hidden; border-radius: 12px; background: var(--night) }
+.caption {
+  font-size: 0.72rem;
+  font-weight: 600;
+  letter-spacing: 0.08em;
+  text-transform: uppercase;
+  color: var(--muted-foreground);
+}
+
+.face-heads { --face: var(--heads) }
+.face-tails { --face: var(--tails) }
+.face-edge { --face: var(--edge) }
+.swatch { flex: none; display: inline-block; width: 0.7rem; height: 0.7rem; border-radius: 50%; background: var(--face) }
+
+/* The stage */
+
+.tossing { display: flex; flex-direction: column; gap: 0.75rem }
+.stage {
+  position: relative;
+  flex: 1;
+  min-height: 18rem;
+  overflow: hidden;
+  border: 1px solid var(--border);
+  border-radius: 12px;
+  background: var(--night);
+}
 .stage canvas { position: absolute; inset: 0; width: 100%; height: 100% }
+.stage-buttons { position: absolute; inset: auto 0.5rem 0.5rem auto; display: flex; gap: 0.25rem }
+.stage-buttons [aria-pressed="true"] { color: var(--mint) }
+
+.verdict {
+  position: absolute;
+  inset: 0.6rem 1rem auto;
+  text-align: center;
+  color: var(--chalk);
+  text-shadow: 0 1px 8px var(--night);
+}
+.verdict strong {
+  display: block;
+  font: 700 2.4rem/1.15 var(--font-heading);
+  color: color-mix(in oklab, var(--face), white 30%);
+}
+.verdict .face-edge { text-shadow: 0 0 1.2rem white }
+
+@media (prefers-reduced-motion: no-preference) {
+  .verdict > * { animation: arrive 300ms ease-out }
+}
+@keyframes arrive { from { opacity: 0; translate: 0 0.5rem } }
+
+/* The controls */
+
+.controls { display: grid; gap: 0.5rem }
+.dial { display: grid; grid-template-columns: 3rem minmax(0, 1fr) auto 6.2rem auto; align-items: center; gap: 0.25rem }
+.dial input { min-width: 0; width: 100%; font-variant-numeric: tabular-nums }
+.choices { display: flex; flex-wrap: wrap; gap: 0.5rem 1rem }
+.choices > div { flex: auto; display: grid; gap: 0.2rem }
+.choices .segmented { display: flex; width: 100% }
+.choices button { flex: auto }
+.toss { height: 2.9rem; margin-top: 0.25rem; font-size: 1.05rem; font-weight: 700 }

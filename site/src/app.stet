@@ -1,3 +1,7 @@
+import icons { Icon }
+import widgets/toasts
+import widgets/tooltips
+import ./controls { Controls }
 import ./game
 import ./stage/stage { Stage }
 
@@ -9,9 +13,38 @@ view Page() {
         <p>"Think a coin toss is random? Try the same one twice."</p>
       </hgroup>
     </header>
-    <section class="table" aria-label="The toss">
-      <div class="stage"><Stage/></div>
-      <button class="primary" on.click={game.start_toss()}>"Toss"</button>
+    <section class="tossing" aria-label="The toss">
+      <div class="stage">
+        <Stage/>
+        <StageButtons/>
+        <Result/>
+      </div>
+      <Controls/>
     </section>
+    <toasts.ToastList/>
+    <tooltips.Tooltips/>
   </main>
+}
+
+view StageButtons() {
+  <div class="stage-buttons">
+    <button
+      class="icon ghost"
+      aria-label="Slow motion"
+      data-tip="Slow motion"
+      aria-pressed={game.is_slow_motion}
+      on.click={game.toggle_slow_motion()}
+    >
+      <Icon name={icons.snail}/>
+    </button>
+  </div>
+}
+
+view Result() {
+  <div class="verdict" role="status">
+    if game.phase is :landed(verdict) {
+      <strong class="face-{verdict.face.name}">{verdict.face.title}</strong>
+      <p>{verdict.remark}</p>
+    }
+  </div>
 }

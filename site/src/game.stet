@@ -4,17 +4,19 @@ import ./journal { Attempt, Journal }
 import ./launch { Launch, Surface }
 import ./replay
 import ./toss { Toss }
+import ./verdict { Verdict }
 
 const slow_motion_rate = 0.33
 
 // A hidden tab gets no frames, so a longer gap than this counts as this long.
 const longest_frame_ms = 100.0
 
-pub type Phase = ready | tumbling(seconds: F64) | landed
+pub type Phase = ready | tumbling(seconds: F64) | landed(Verdict)
 
 pub var surface = Surface.felt
 pub var launch = Launch { speed: 2500, spin: 2000 }
 pub var call: Face? = Face.heads
+pub var is_slow_motion = true
 pub var phase = Phase.ready
 pub var journal = Journal()
 
@@ -25,11 +27,37 @@ pub live is_tumbling = @phase is :tumbling(_)
 pub live time = match @phase {
   :ready => 0.0
   :tumbling(seconds) => seconds
-  :landed => replay.end_time(@toss)
+  :landed(_) => replay.end_time(@toss)
 }
 
-pub fn start_toss() {
-  if not @is_tumbling { @phase = :tumbling(0.0) }
+pub fn choose_surface(chosen: Surface) {
+  if chosen == @surface { return }
+  pick_up_coin()
+  @surface = chosen
+}
+
+pub fn aim(chosen: Launch) {
+  if chosen == @launch { return }
+  pick_up_coin()
+  @launch = chosen
+}
+
+pub fn make_call(chosen: Face?) {
+  if chosen == @call { return }
+  pick_up_coin()
+  @call = chosen
+}
+
+pub fn toggle_slow_motion() { @is_slow_motion = not @is_slow_motion }
+
+// A toss that's under way lands first, as it was thrown and called, so a call can't be taken back.
+fn pick_up_coin() {
+  if @is_tumbling { land() }
+  @phase = :ready
+}
+
+pub fn toss_or_skip() {
+  if @is_tumbling { land() } else { @phase = :tumbling(0.0) }
 }
 
 task tumble {
@@ -38,7 +66,8 @@ task tumble {
   var last_frame = await Window.next_frame()
   while @time < replay.end_time(@toss) {
     now = await Window.next_frame()
-    @phase = :tumbling(@time + min(now - last_frame, longest_frame_ms) / 1000.0 * slow_motion_rate)
+    rate = if @is_slow_motion { slow_motion_rate } else { 1.0 }
+    @phase = :tumbling(@time + min(now - last_frame, longest_frame_ms) / 1000.0 * rate)
     last_frame = now
   }
 
@@ -48,5 +77,5 @@ task tumble {
 // A toss counts from the moment that the coin is shown at rest.
 fn land() {
   @journal.record(Attempt { surface: @surface, launch: @launch, call: @call })
-  @phase = :landed
+  @phase = :landed(verdict.of_latest(@journal))
 }

@@ -1,0 +1,118 @@
+// The controls that set up a toss and throw it.
+import icons { Icon }
+import widgets/toasts
+import ./coin { Face }
+import ./game
+import ./launch { Launch, Setting, Surface, highest_setting, lowest_setting, nearest_setting }
+
+pub view Controls() {
+  <div class="controls">
+    <Dial
+      name="Speed"
+      unit="m/s"
+      steps_a_unit={1000.0}
+      setting={game.launch.speed}
+      text={game.launch.meters_a_second()}
+      on.set={game.aim(Launch { ..game.launch, speed: value })}
+    />
+    <Dial
+      name="Spin"
+      unit="°/s"
+      steps_a_unit={1.0}
+      setting={game.launch.spin}
+      text="{game.launch.spin}"
+      on.set={game.aim(Launch { ..game.launch, spin: value })}
+    />
+    <div class="choices">
+      <SurfaceChoice/>
+      <CallChoice/>
+    </div>
+    <button class="primary toss" on.click={game.toss_or_skip()}>
+      match game.phase {
+        :ready => "Toss"
+        :tumbling(_) => "Skip to the end"
+        :landed(_) => "Toss it again"
+      }
+    </button>
+  </div>
+}
+
+// One setting, with a slider for large changes, and buttons and a field for exact ones.
+view Dial(name: Str, unit: Str, steps_a_unit: F64, setting: Setting, text: Str, on.set: Setting) {
+  fn enter(typed: Str) {
+    amount = typed.trim().replace(",", ".").to_float() else {
+      toasts.show("{name} has to be a number, so it's still {text} {unit}.", kind: :warning)
+      return
+    }
+
+    on.set(nearest_setting(amount * steps_a_unit))
+  }
+
+  <div class="dial">
+    <span class="caption">{name}</span>
+    <input
+      type="range"
+      aria-label={name}
+      aria-valuetext="{text} {unit}"
+      min={lowest_setting}
+      max={highest_setting}
+      value={setting}
+      on.input={on.set(value)}
+    />
+    <button
+      class="icon ghost"
+      aria-label="{name} down"
+      on.click={on.set(nearest_setting(F64(setting - 1)))}
+    >
+      <Icon name={icons.minus}/>
+    </button>
+    <span class="input">
+      <input
+        aria-label="{name} in {unit}"
+        inputmode="decimal"
+        value={text}
+        on.change={enter(value)}
+      />
+      <span class="muted">{unit}</span>
+    </span>
+    <button
+      class="icon ghost"
+      aria-label="{name} up"
+      on.click={on.set(nearest_setting(F64(setting + 1)))}
+    >
+      <Icon name={icons.plus}/>
+    </button>
+  </div>
+}
+
+view SurfaceChoice() {
+  <div role="group" aria-label="Surface">
+    <span class="caption">"Surface"</span>
+    <div class="segmented">
+      for surface in Surface.all {
+        <button aria-pressed={surface == game.surface} on.click={game.choose_surface(surface)}>
+          {surface.title}
+        </button>
+      }
+    </div>
+  </div>
+}
+
+view CallChoice() {
+  <div role="group" aria-label="Your call">
+    <span class="caption">"Your call"</span>
+    <div class="segmented">
+      for face in Face.all {
+        <button
+          aria-label="Call {face.name}"
+          aria-pressed={game.call == some(face)}
+          on.click={game.make_call(face)}
+        >
+          <span class="swatch face-{face.name}"></span>
+          {face.title}
+        </button>
+      }
+      <button aria-pressed={game.call is none} on.click={game.make_call(none)}>"No call"</button>
+    </div>
+  </div>
+}
