@@ -1,0 +1,60 @@
+// The squares that a map is sampled in. It starts as a grid of blocks, and any of those can be
+// split into quarters, down to squares whose corners are neighboring settings.
+import ../launch { Launch, Setting, highest_setting, lowest_setting }
+import ../patch { Patch }
+
+pub const block_side = 32
+
+// The speed and spin are those of the lower left corner.
+pub data Cell { speed: Setting, spin: Setting, side: Int }
+  where 1 <= side <= block_side
+    and speed + side <= highest_setting
+    and spin + side <= highest_setting
+
+pub fn Cell.corners(self) -> [Launch; 4] {
+  [@point(0, 0), @point(@side, 0), @point(0, @side), @point(@side, @side)]
+}
+
+pub fn Cell.center(self) -> Launch { @point(@side / 2, @side / 2) }
+
+// The middle of each side.
+pub fn Cell.midpoints(self) -> [Launch; 4] {
+  half = @side / 2
+  [@point(half, 0), @point(0, half), @point(@side, half), @point(half, @side)]
+}
+
+fn Cell.point(self, across: Int, up: Int) -> Launch {
+  Launch { speed: @speed + across, spin: @spin + up }
+}
+
+pub fn Cell.quarters(self) -> [Cell; 4] {
+  require @side > 1
+
+  side = @side / 2
+  [
+    Cell { speed: @speed, spin: @spin, side },
+    Cell { speed: @speed + side, spin: @spin, side },
+    Cell { speed: @speed, spin: @spin + side, side },
+    Cell { speed: @speed + side, spin: @spin + side, side },
+  ]
+}
+
+// The blocks that any of these patches reaches into.
+pub fn blocks_under(patches: [Patch]) -> List<Cell> {
+  var blocks = List<Cell>()
+  for speed in lowest_setting..highest_setting by block_side {
+    for spin in lowest_setting..highest_setting by block_side {
+      block = Cell { speed, spin, side: block_side }
+      if patches.any(patch => patch.covers(block.nearest_to(patch.center))) { blocks.push(block) }
+    }
+  }
+
+  blocks
+}
+
+fn Cell.nearest_to(self, launch: Launch) -> Launch {
+  Launch {
+    speed: launch.speed.clamp(@speed, @speed + @side),
+    spin: launch.spin.clamp(@spin, @spin + @side),
+  }
+}

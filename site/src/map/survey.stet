@@ -1,0 +1,103 @@
+// The samples of one surface's map, and the rule for where more of them go.
+import ../coin { Face }
+import ../launch { Launch, Surface, highest_setting, lowest_setting }
+import ../toss { outcome }
+import ./cell { Cell }
+
+const settings_each_way = highest_setting - lowest_setting + 1
+
+// A launch as one number, which is much quicker to look up than a record.
+type Key = Int where 0 <= it < settings_each_way * settings_each_way
+
+fn key_of(launch: Launch) -> Key {
+  claim launch_of(result) == launch
+
+  (launch.speed - lowest_setting) * settings_each_way + launch.spin - lowest_setting
+}
+
+fn launch_of(key: Key) -> Launch {
+  Launch {
+    speed: lowest_setting + key / settings_each_way,
+    spin: lowest_setting + key % settings_each_way,
+  }
+}
+
+pub type Survey { pub readonly surface: Surface, samples: Map<Key, Face> }
+  // Every sample comes from a full toss.
+  claim every key, face in @samples { face == outcome(@surface, launch_of(key)) }
+
+pub fn Survey.new(surface: Surface) -> Survey { Survey { surface, samples: Map() } }
+
+pub fn Survey.sample_count(self) -> Int { @samples.size }
+
+pub fn Survey.face_at(self, launch: Launch) -> Face? {
+  // A sample never misleads a player who goes on to make that toss.
+  claim if result is some(face) { face == outcome(@surface, launch) }
+
+  @samples.get(key_of(launch))
+}
+
+pub fn Survey.has_sampled(self, launch: Launch) -> Bool { @samples.has(key_of(launch)) }
+
+pub fn Survey.for_each_sample(self, visit: fn(Launch, Face)) {
+  for key, face in @samples { visit(launch_of(key), face) }
+}
+
+// Samples a cell's corners. If the samples around it disagree, it's split by five more.
+pub fn Survey.examine(edit self, cell: Cell) {
+  claim @surface == old @surface
+  claim every corner in cell.corners() { @has_sampled(corner) }
+  claim if lands_differently(@surface, cell.corners()) {
+    @has_sampled(cell.center()) and every point in cell.midpoints() { @has_sampled(point) }
+  }
+
+  // Where the neighbors agree, nothing but the corners is sampled.
+  claim if not lands_differently(@surface, cell.corners() + cell.midpoints()) {
+    every launch: Launch {
+      @has_sampled(launch) == (old @has_sampled(launch) or cell.corners().has(launch))
+    }
+  }
+
+  @sample(cell.corners())
+  if @is_disputed(cell) {
+    @sample(cell.midpoints())
+    @sample([cell.center()])
+  }
+}
+
+spec fn lands_differently(surface: Surface, launches: [Launch]) -> Bool {
+  any a in launches {
+    any b in launches { outcome(surface, a) != outcome(surface, b) }
+  }
+}
+
+fn Survey.sample(edit self, launches: [Launch]) {
+  claim @surface == old @surface
+  claim every launch: Launch {
+    @has_sampled(launch) == (old @has_sampled(launch) or launches.has(launch))
+  }
+
+  for launch in launches {
+    if not @has_sampled(launch) { @samples[key_of(launch)] = outcome(@surface, launch) }
+  }
+}
+
+// A side's midpoint has been sampled if the cell next door was split. Counting those lets the
+// survey follow a sliver that slips between a cell's corners.
+pub fn Survey.is_disputed(self, cell: Cell) -> Bool {
+  corners = cell.corners()
+  face = @face_at(corners[0]) else return false
+  @has_other_than(face, corners) or @has_other_than(face, cell.midpoints())
+}
+
+fn Survey.has_other_than(self, face: Face, launches: [Launch]) -> Bool {
+  launches.any(launch => @face_at(launch) is some(other) and other != face)
+}
+
+// Adds the parts of a cell that haven't been split, leaving out those that are `spacing` wide or
+// less.
+pub fn Survey.collect_unsplit(self, cell: Cell, spacing: Int, edit found: List<Cell>) {
+  if cell.side <= spacing { return }
+  if not @has_sampled(cell.center()) { return found.push(cell) }
+  for quarter in cell.quarters() { @collect_unsplit(quarter, spacing, edit found) }
+}
