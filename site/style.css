@@ -17,7 +17,7 @@
 
 main {
   display: grid;
-  grid-template-columns: minmax(0, 1fr);
+  grid-template-columns: minmax(0, 1fr) clamp(26rem, 100dvh - 13.5rem, 52%);
   gap: 0.9rem 1.75rem;
   max-width: 96rem;
   margin-inline: auto;
@@ -85,3 +85,31 @@ h1 { font-size: 1.85rem; color: var(--chalk) }
 .choices .segmented { display: flex; width: 100% }
 .choices button { flex: auto }
 .toss { height: 2.9rem; margin-top: 0.25rem; font-size: 1.05rem; font-weight: 700 }
+
+/* The map */
+
+.mapping { display: grid; gap: 0.4rem; align-content: start }
+.mapping > header, .mapping > footer {
+  display: flex;
+  flex-wrap: wrap;
+  align-items: center;
+  justify-content: space-between;
+  gap: 0.2rem 0.75rem;
+  font-variant-numeric: tabular-nums;
+}
+.mapping h2 { font-size: 1.2rem; color: var(--chalk) }
+.key { display: flex; gap: 0.9rem; margin: 0; padding: 0; list-style: none }
+.key li { display: flex; align-items: center; gap: 0.35rem; margin: 0 }
+
+.plot { display: grid; grid-template: "spin frame" auto ". speed" 2.2rem / 3.2rem minmax(0, 1fr) }
+.frame { grid-area: frame; position: relative; aspect-ratio: 1; outline: 1px solid var(--border) }
+.frame canvas { position: absolute; inset: 0; width: 100%; height: 100%; cursor: crosshair; touch-action: none }
+
+.speed-axis { grid-area: speed; position: relative }
+.spin-axis { grid-area: spin; position: relative }
+.tick, .axis-name { position: absolute; font-size: 0.72rem; line-height: 1; white-space: nowrap }
+.tick { color: var(--muted-foreground) }
+.speed-axis .tick { top: 0.35rem; translate: -50% }
+.speed-axis .axis-name { left: 50%; bottom: 0; translate: -50% }
+.spin-axis .tick { right: 0.35rem; translate: 0 -50% }
+.spin-axis .axis-name { left: 0; top: 50%; translate: 0 -50%; writing-mode: vertical-rl; rotate: 180deg }

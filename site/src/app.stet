@@ -3,6 +3,7 @@ import widgets/toasts
 import widgets/tooltips
 import ./controls { Controls }
 import ./game
+import ./map/map { MapPanel }
 import ./stage/stage { Stage }
 
 view Page() {
@@ -21,6 +22,7 @@ view Page() {
       </div>
       <Controls/>
     </section>
+    <MapPanel/>
     <toasts.ToastList/>
     <tooltips.Tooltips/>
   </main>

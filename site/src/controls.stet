@@ -12,7 +12,7 @@ pub view Controls() {
       unit="m/s"
       steps_a_unit={1000.0}
       setting={game.launch.speed}
-      text={game.launch.meters_a_second()}
+      text={launch.speed_text(game.launch.speed)}
       on.set={game.aim(Launch { ..game.launch, speed: value })}
     />
     <Dial

@@ -24,3 +24,25 @@ pub fn shown_verdict(tab: BrowserTab) -> List<Text> { tab.texts(css(".verdict > 
 pub fn shown_settings(tab: BrowserTab) -> Text {
   "{tab.value("Speed in m/s")} {tab.value("Spin in °/s")}"
 }
+
+// Where a launch is on the whole map, in pixels.
+pub fn map_point(tab: BrowserTab, speed: Int, spin: Int) -> (F64, F64) {
+  pixels_a_step = tab.bounding_box(css("#map")).width / 3201.0
+  ((F64(speed) - 799.5) * pixels_a_step, (4000.5 - F64(spin)) * pixels_a_step)
+}
+
+pub fn map_shows(tab: BrowserTab, speed: Int, spin: Int) -> Text {
+  (x, y) = map_point(tab, speed, spin)
+  map_pixel(tab, x, y)
+}
+
+pub fn map_pixel(tab: BrowserTab, x: F64, y: F64) -> Text {
+  color = tab.color_at(css("#map"), x, y)
+  match (color.r, color.g, color.b) {
+    (214, 154, 62) => "heads"
+    (48, 104, 148) => "tails"
+    (255, 255, 255) => "edge"
+    (0..=45, 0..=50, 0..=55) => "blank"
+    else => "{color.r} {color.g} {color.b}"
+  }
+}

@@ -13,9 +13,10 @@ pub fn nearest_setting(amount: F64) -> Setting {
 // The speed is in millimeters a second, and the spin is in degrees a second.
 pub data Launch { speed: Setting, spin: Setting }
 
-pub fn Launch.meters_a_second(self) -> Text { "{@speed / 1000}.{(@speed % 1000).zero_pad(3)}" }
+// A speed in meters a second, such as "2.500".
+pub fn speed_text(speed: Int) -> Text { "{speed / 1000}.{(speed % 1000).zero_pad(3)}" }
 
-pub fn Launch.describe(self) -> Text { "{@meters_a_second()} m/s, {@spin}°/s" }
+pub fn Launch.describe(self) -> Text { "{speed_text(@speed)} m/s, {@spin}°/s" }
 
 // The bounce is the share of its speed that a point of the coin keeps when it hits the surface.
 pub table Surface | title: Str | bounce: F64 | friction: F64 {

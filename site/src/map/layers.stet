@@ -1,0 +1,48 @@
+// Draws the layers of the map.
+import browser
+import vectors { Vec2, vec2 }
+import ../colors { chalk, mint, night }
+import ../drawing { Pen, trace_circle, trace_line }
+import ../journal { Entry }
+import ../launch { Launch }
+import ./region { Region }
+
+// A pen, and the region that its square canvas shows.
+pub data Sheet { pen: Pen, region: Region, pixels: F64 }
+
+fn Sheet.place(self, speed: Int, spin: Int) -> Vec2<F64> { @region.place(speed, spin) * @pixels }
+
+pub fn Sheet.draw_grid(self) {
+  @pen.fill_style = night.css()
+  @pen.fill_rect(0, 0, @pixels, @pixels)
+  @pen.fill_style = chalk.css(0.07)
+  for speed in @region.speed_ticks() { @pen.fill_rect(@place(speed, 0).x - 0.5, 0, 1, @pixels) }
+  for spin in @region.spin_ticks() { @pen.fill_rect(0, @place(0, spin).y - 0.5, @pixels, 1) }
+}
+
+pub fn Sheet.draw_dots(self, entries: [Entry]) {
+  for entry in entries {
+    center = @place(entry.attempt.launch.speed, entry.attempt.launch.spin)
+    for (radius, color) in [(7.0, chalk), (6.0, night), (4.5, colors.of_face(entry.face))] {
+      @pen.fill_style = color.css()
+      trace_circle(@pen, center, radius)
+      @pen.fill()
+    }
+  }
+}
+
+// The crosshair has a dark outline, so that it shows on any stripe.
+pub fn Sheet.draw_aim(self, aim: Launch) {
+  center = @place(aim.speed, aim.spin)
+  @pen.line_cap = :round
+  for (width, color) in [(4.5, night), (2.0, mint)] {
+    @pen.line_width = width
+    @pen.stroke_style = color.css()
+    trace_circle(@pen, center, 11.0)
+    @pen.stroke()
+    for way in [vec2(1.0, 0.0), vec2(-1.0, 0.0), vec2(0.0, 1.0), vec2(0.0, -1.0)] {
+      trace_line(@pen, [center + way * 11.0, center + way * 19.0])
+      @pen.stroke()
+    }
+  }
+}

@@ -1,0 +1,88 @@
+// The map of speed and spin, with its axes and its key.
+import browser
+import vectors { vec2 }
+import extra/zoomable/buttons
+import ../coin { Face }
+import ../drawing { fresh_pen, size_of }
+import ../game
+import ../launch { speed_text }
+import ./layers { Sheet }
+import ./viewport
+
+live dots = game.journal.entries_on(game.surface)
+
+pub view MapPanel() {
+  <section class="mapping" aria-label="The map">
+    <header>
+      <h2>"{game.surface.title} map"</h2>
+      <ul class="key" aria-label="Your tosses on {game.surface.name}">
+        for face in Face.all {
+          <li>
+            <span class="swatch face-{face.name}"></span>
+            "{face.title} {@dots.count(entry => entry.face == face)}"
+          </li>
+        }
+      </ul>
+    </header>
+    <div class="plot">
+      <div class="frame">
+        <MapCanvas/>
+        <buttons.Buttons
+          can_zoom_in={viewport.view_zoom.scale < viewport.deepest_zoom}
+          can_zoom_out={viewport.view_zoom.scale > 1.0}
+          on.zoom={viewport.zoom_on_aim(value)}
+        />
+      </div>
+      <Axes/>
+    </div>
+  </section>
+}
+
+view MapCanvas() {
+  var size = vec2(0.0, 0.0)
+
+  task paint {
+    restart on @size, viewport.region, @dots, game.launch
+
+    await next_draw()
+    pen = fresh_pen(document.element("canvas#map"), @size) else return
+    sheet = Sheet { pen, region: viewport.region, pixels: @size.x }
+    sheet.draw_grid()
+    sheet.draw_dots(@dots)
+    sheet.draw_aim(game.launch)
+  }
+
+  <canvas
+    id="map"
+    tabindex="0"
+    role="application"
+    aria-label="Map, aimed at {game.launch.describe()}. The arrow keys move the aim."
+    on.mount={ResizeObserver(_ => @size = size_of(element)).observe(element)}
+    on.pointerdown={viewport.press(event)}
+    on.pointermove={viewport.move(event)}
+    on.pointerup={viewport.lift(event)}
+    on.pointercancel={viewport.cancel(event)}
+    on.wheel.prevent={viewport.turn_wheel(event)}
+    on.keydown.left.prevent={viewport.nudge_aim(-1.0, 0.0)}
+    on.keydown.right.prevent={viewport.nudge_aim(1.0, 0.0)}
+    on.keydown.up.prevent={viewport.nudge_aim(0.0, 1.0)}
+    on.keydown.down.prevent={viewport.nudge_aim(0.0, -1.0)}
+  ></canvas>
+}
+
+view Axes() {
+  <div class="speed-axis" aria-hidden="true">
+    for speed in viewport.region.speed_ticks() {
+      <span class="tick" style.left="{viewport.region.place(speed, 0).x * 100.0}%">
+        {speed_text(speed)}
+      </span>
+    }
+    <span class="axis-name">"Upward speed, m/s"</span>
+  </div>
+  <div class="spin-axis" aria-hidden="true">
+    for spin in viewport.region.spin_ticks() {
+      <span class="tick" style.top="{viewport.region.place(0, spin).y * 100.0}%">"{spin}"</span>
+    }
+    <span class="axis-name">"Spin, °/s"</span>
+  </div>
+}

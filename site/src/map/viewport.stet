@@ -1,0 +1,64 @@
+// Which part of the map is in view, and the gestures that move it or aim in it.
+import vectors { Vec2, vec2 }
+import extra/gestures { Motion }
+import extra/zoomable/zoom { Extent, Zoom }
+import ../game
+import ../launch { Launch, nearest_setting }
+import ./region { Region }
+
+pub const deepest_zoom = 64.0
+
+// An arrow key moves the aim by this share of the view.
+const key_step = 0.01
+
+pub var view_zoom = Zoom()
+pub live region = Region.shown_by(@view_zoom)
+
+var pointers = gestures.Pointers.new()
+
+pub fn press(event: PointerEvent) { @pointers.press(event) }
+
+pub fn cancel(event: PointerEvent) { @pointers.cancel(event) }
+
+pub fn move(event: PointerEvent) {
+  if @pointers.move(event) is some(motion) { follow(motion, event.width) }
+}
+
+pub fn lift(event: PointerEvent) {
+  is_tap = @pointers.lift(event)
+  if is_tap {
+    game.aim(@region.launch_at(vec2(event.x, event.y) / event.width))
+  }
+}
+
+pub fn turn_wheel(event: PointerEvent) {
+  follow(gestures.wheel(event, always_zooms: true), event.width)
+}
+
+fn follow(motion: Motion, pixels: F64) {
+  @view_zoom.follow(motion, Extent(pixels, pixels), Extent(pixels, pixels), deepest_zoom)
+}
+
+// Multiplies the zoom, and brings the aim as near to the middle as the map's edges allow.
+pub fn zoom_on_aim(factor: F64) {
+  scale = (@view_zoom.scale * factor).clamp(1.0, deepest_zoom)
+  margin = 0.5 / scale
+  aim = Region.shown_by(Zoom()).place(game.launch.speed, game.launch.spin)
+  @view_zoom =
+    Zoom(scale: scale, x: aim.x.clamp(margin, 1.0 - margin), y: aim.y.clamp(margin, 1.0 - margin))
+}
+
+pub fn nudge_aim(across: F64, up: F64) {
+  steps = max(@region.side * key_step, 1.0).round()
+  game.aim(Launch {
+    speed: nearest_setting(F64(game.launch.speed) + across * steps),
+    spin: nearest_setting(F64(game.launch.spin) + up * steps),
+  })
+}
+
+task keep_aim_in_view {
+  restart on game.launch
+
+  from_middle = @region.place(game.launch.speed, game.launch.spin) - 0.5
+  if from_middle.max_abs_component() > 0.5 { zoom_on_aim(1.0) }
+}

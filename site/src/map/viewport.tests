@@ -1,0 +1,65 @@
+import test_tabs { BrowserTab, css }
+import ../helpers { map_point, open_game, shown_settings }
+
+with test_tabs
+
+fn point_to(tab: BrowserTab, speed: Int, spin: Int) {
+  (x, y) = map_point(tab, speed, spin)
+  tab.point_at(css("#map"), x, y)
+}
+
+fn speed_ticks(tab: BrowserTab) -> Text { tab.texts(css(".speed-axis .tick")).join(" ") }
+
+test "a click aims, to within a pixel" {
+  tab = open_game()
+  point_to(tab, 1600, 3200)
+  tab.pointer_down()
+  tab.pointer_up()
+  expect tab.value("Speed in m/s").to_float() is some(speed) and speed.is_near(1.6, 0.007)
+  expect tab.value("Spin in °/s").to_float() is some(spin) and spin.is_near(3200.0, 7.0)
+}
+
+test "the buttons zoom in on the aim, where an arrow key moves it by one step" {
+  tab = open_game()
+  tab.press_in(css("#map"), "up")
+  expect shown_settings(tab) == "2.500 2032"
+  for _ in 0..6 { tab.click("Zoom in") }
+  expect speed_ticks(tab) == "2.480 2.490 2.500 2.510 2.520"
+  expect tab.texts(css(".spin-axis .tick")) == ["2010", "2020", "2030", "2040", "2050"]
+  tab.press_in(css("#map"), "left")
+  expect shown_settings(tab) == "2.499 2032"
+}
+
+test "the view follows an aim that leaves it" {
+  tab = open_game()
+  for _ in 0..6 { tab.click("Zoom in") }
+  tab.type(css("input[aria-label=Speed]"), "800")
+  expect speed_ticks(tab) == "0.800 0.810 0.820 0.830 0.840"
+}
+
+test "a drag moves the view and leaves the aim" {
+  tab = open_game()
+  tab.click("Zoom in")
+  expect speed_ticks(tab) == "2.000 2.500 3.000"
+  point_to(tab, 3000, 3000)
+  tab.pointer_down()
+  point_to(tab, 2000, 3000)
+  tab.pointer_up()
+  expect speed_ticks(tab) == "2.500 3.000 3.500" and shown_settings(tab) == "2.500 2000"
+}
+
+test "a pinch or the wheel zooms, and leaves the aim" {
+  tab = open_game()
+  whole = speed_ticks(tab)
+  if each(true, false) {
+    tab.finger_down(css("#map"), 200.0, 200.0)
+    tab.finger_down(css("#map"), 260.0, 200.0, finger: 2)
+    tab.finger_move(css("#map"), 380.0, 200.0, finger: 2)
+    tab.finger_up(finger: 2)
+    tab.finger_up()
+  } else {
+    tab.scroll_by(css("#map"), 0.0, -400.0)
+  }
+
+  expect speed_ticks(tab) != whole and shown_settings(tab) == "2.500 2000"
+}
