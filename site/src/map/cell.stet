@@ -27,6 +27,7 @@ fn Cell.point(self, across: Int, up: Int) -> Launch {
   Launch { speed: @speed + across, spin: @spin + up }
 }
 
+// These are in the same order as the corners that they touch.
 pub fn Cell.quarters(self) -> [Cell; 4] {
   require @side > 1
 

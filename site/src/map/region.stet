@@ -9,6 +9,7 @@ const map_start = F64(lowest_setting) - 0.5
 const map_side = F64(highest_setting - lowest_setting + 1)
 
 const most_samples_across = 560.0
+const most_grid_lines = 140.0
 
 // These are in steps of the settings.
 pub data Region { left: F64, bottom: F64, side: F64 }
@@ -35,10 +36,16 @@ pub fn Region.launch_at(self, place: Vec2<F64>) -> Launch {
 }
 
 // How far apart the closest samples are. Any closer, and they'd be too fine to see.
-pub fn Region.spacing(self) -> Int {
-  var spacing = 1
-  while @side / F64(spacing) > most_samples_across { spacing *= 2 }
-  spacing
+pub fn Region.spacing(self) -> Int { @gap_for(most_samples_across) }
+
+// How far apart samples are where they agree. Zooming in finds slivers that a coarser grid stepped
+// over, until every setting is sampled.
+pub fn Region.grid(self) -> Int { @gap_for(most_grid_lines) }
+
+fn Region.gap_for(self, most_across: F64) -> Int {
+  var gap = 1
+  while @side / F64(gap) > most_across { gap *= 2 }
+  gap
 }
 
 pub fn Region.overlaps(self, cell: Cell) -> Bool {

@@ -43,23 +43,25 @@ pub fn Survey.for_each_sample(self, visit: fn(Launch, Face)) {
   for key, face in @samples { visit(launch_of(key), face) }
 }
 
-// Samples a cell's corners. If the samples around it disagree, it's split by five more.
-pub fn Survey.examine(edit self, cell: Cell) {
+// Samples a cell's corners. It's split by five more samples if those around it disagree, or if it's
+// wider than `grid`, which is how closely everything is to be sampled.
+pub fn Survey.examine(edit self, cell: Cell, grid: Int) {
   claim @surface == old @surface
   claim every corner in cell.corners() { @has_sampled(corner) }
   claim if lands_differently(@surface, cell.corners()) {
     @has_sampled(cell.center()) and every point in cell.midpoints() { @has_sampled(point) }
   }
 
-  // Where the neighbors agree, nothing but the corners is sampled.
-  claim if not lands_differently(@surface, cell.corners() + cell.midpoints()) {
+  // Where the neighbors agree, nothing but the grid is sampled.
+  claim if cell.side <= grid
+      and not lands_differently(@surface, cell.corners() + cell.midpoints()) {
     every launch: Launch {
       @has_sampled(launch) == (old @has_sampled(launch) or cell.corners().has(launch))
     }
   }
 
   @sample(cell.corners())
-  if @is_disputed(cell) {
+  if @needs_splitting(cell, grid) {
     @sample(cell.midpoints())
     @sample([cell.center()])
   }
@@ -82,9 +84,13 @@ fn Survey.sample(edit self, launches: [Launch]) {
   }
 }
 
+pub fn Survey.needs_splitting(self, cell: Cell, grid: Int) -> Bool {
+  cell.side > grid or @is_disputed(cell)
+}
+
 // A side's midpoint has been sampled if the cell next door was split. Counting those lets the
 // survey follow a sliver that slips between a cell's corners.
-pub fn Survey.is_disputed(self, cell: Cell) -> Bool {
+fn Survey.is_disputed(self, cell: Cell) -> Bool {
   corners = cell.corners()
   face = @face_at(corners[0]) else return false
   @has_other_than(face, corners) or @has_other_than(face, cell.midpoints())
@@ -94,9 +100,14 @@ fn Survey.has_other_than(self, face: Face, launches: [Launch]) -> Bool {
   launches.any(launch => @face_at(launch) is some(other) and other != face)
 }
 
-// Adds the parts of a cell that haven't been split, leaving out those that are `spacing` wide or
-// less.
-pub fn Survey.collect_unsplit(self, cell: Cell, spacing: Int, edit found: List<Cell>) {
+// The parts of these blocks that haven't been split, and are wider than `spacing`.
+pub fn Survey.unsplit_cells(self, blocks: [Cell], spacing: Int) -> List<Cell> {
+  var found = List<Cell>()
+  for block in blocks { @collect_unsplit(block, spacing, edit found) }
+  found
+}
+
+fn Survey.collect_unsplit(self, cell: Cell, spacing: Int, edit found: List<Cell>) {
   if cell.side <= spacing { return }
   if not @has_sampled(cell.center()) { return found.push(cell) }
   for quarter in cell.quarters() { @collect_unsplit(quarter, spacing, edit found) }

@@ -3,17 +3,17 @@ import ./cell { blocks_under }
 
 test "a cell in the middle of a stripe gets just its corners" {
   var survey = Survey(:felt)
-  survey.examine(Cell { speed: 2496, spin: 1984, side: 32 })
+  survey.examine(Cell { speed: 2496, spin: 1984, side: 32 }, 32)
   expect survey.sample_count() == 4
   expect survey.face_at(Launch { speed: 2528, spin: 2016 }) == some(:heads)
 }
 
 test "a cell across a border is split, once" {
   block = Cell { speed: 2752, spin: 1984, side: 32 }
-  var survey = Survey(:felt), unsplit = List<Cell>()
-  survey.examine(block)
-  survey.examine(block)
-  survey.collect_unsplit(block, 1, edit unsplit)
+  var survey = Survey(:felt)
+  survey.examine(block, 32)
+  survey.examine(block, 32)
+  unsplit = survey.unsplit_cells([block], 1)
   expect survey.sample_count() == 9
   expect unsplit.map(it => (it.speed, it.spin, it.side))
     == [(2752, 1984, 16), (2768, 1984, 16), (2752, 2000, 16), (2768, 2000, 16)]

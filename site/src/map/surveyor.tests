@@ -1,0 +1,88 @@
+import ../colors
+import ../launch { Launch }
+import ../toss { outcome }
+
+// A close view of a border on felt, which has slivers of edge in it.
+const close_up = Request {
+  surface: :felt,
+  patches: [Patch { center: Launch { speed: 2320, spin: 2000 }, radius: 320 }],
+  region: Region { left: 2290.0, bottom: 1970.0, side: 70.0 },
+  shows_samples: true,
+}
+
+fn finish(edit surveyor: Surveyor, request: Request) -> Progress {
+  loop {
+    progress = surveyor.take_turn(request)
+    if progress.is_done { return progress }
+  }
+}
+
+data Audit { samples: Int = 0, wrong_samples: Int = 0, filled: Int = 0, wrongly_filled: Int = 0 }
+
+// Compares every pixel that's painted with a toss of its own.
+fn audit(shown: Picture, surface: Surface) -> Audit {
+  var found = Audit {}
+  for i in 0..shown.side * shown.side {
+    opacity = shown.pixels[i * 4 + 3]
+    if opacity == 0 { continue }
+    speed = shown.speed + i % shown.side * shown.spacing
+    spin = shown.spin - i / shown.side * shown.spacing
+    is_wrong = shown.pixels[i * 4] != colors.of_face(outcome(surface, Launch { speed, spin })).red
+    if opacity == 255 {
+      found.samples += 1
+      if is_wrong { found.wrong_samples += 1 }
+    } else {
+      found.filled += 1
+      if is_wrong { found.wrongly_filled += 1 }
+    }
+  }
+
+  found
+}
+
+// One of these slivers runs between the corners of every block that it crosses.
+test "close up, every setting is tossed" {
+  var surveyor = Surveyor()
+  expect audit(finish(edit surveyor, close_up).picture, :felt) == Audit { samples: 72 * 72 }
+}
+
+test "further out, under half as many tosses give the same picture, but for some lone settings" {
+  var surveyor = Surveyor()
+  wider = Request { ..close_up, region: Region { left: 2240.0, bottom: 1920.0, side: 142.0 } }
+  found = audit(finish(edit surveyor, wider).picture, :felt)
+  expect found.samples + found.filled == 144 * 144 and found.samples < found.filled
+
+  // Six settings here differ from all the samples around them, which gives no sign of where to
+  // look.
+  expect found.wrong_samples == 0 and found.wrongly_filled == 6
+}
+
+test "a change of surface partway through leaves no trace of the other" {
+  var surveyor = Surveyor()
+  for _ in 0..3 { _ = surveyor.take_turn(close_up) }
+  on_wood = Request { ..close_up, surface: :wood }
+  var fresh = Surveyor()
+  progress = finish(edit surveyor, on_wood)
+  expect progress == finish(edit fresh, on_wood)
+  expect audit(progress.picture, :wood).wrong_samples == 0
+}
+
+test "nothing is sampled away from the patches" {
+  var surveyor = Surveyor()
+  elsewhere = Request { ..close_up, region: Region { left: 1000.0, bottom: 1000.0, side: 500.0 } }
+  expect finish(edit surveyor, elsewhere).sample_count == 0
+  expect finish(edit surveyor, Request { ..close_up, patches: [] }).sample_count == 0
+}
+
+test "a patch in a corner of the map stops at its edges" {
+  corner = each(800, 4000)
+  var surveyor = Surveyor()
+  request = Request {
+    ..close_up,
+    patches: [Patch { center: Launch { speed: corner, spin: corner }, radius: 320 }],
+    region: Region { left: F64(corner - 20), bottom: F64(corner - 19), side: 39.0 },
+  }
+
+  found = audit(finish(edit surveyor, request).picture, :felt)
+  expect found.samples + found.filled == 21 * 21 and found.wrong_samples == 0
+}
