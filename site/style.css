@@ -113,3 +113,13 @@ h1 { font-size: 1.85rem; color: var(--chalk) }
 .speed-axis .axis-name { left: 50%; bottom: 0; translate: -50% }
 .spin-axis .tick { right: 0.35rem; translate: 0 -50% }
 .spin-axis .axis-name { left: 0; top: 50%; translate: 0 -50%; writing-mode: vertical-rl; rotate: 180deg }
+
+.unexplored {
+  position: absolute;
+  inset: 22% 15% auto;
+  text-align: center;
+  text-wrap: balance;
+  color: var(--muted-foreground);
+  pointer-events: none;
+}
+.unexplored strong { display: block; font: italic 1.5rem/1.5 var(--font-heading); color: var(--chalk) }

@@ -1,16 +1,23 @@
 // Draws the layers of the map.
 import browser
+import math { tau }
 import vectors { Vec2, vec2 }
 import ../colors { chalk, mint, night }
 import ../drawing { Pen, trace_circle, trace_line }
 import ../journal { Entry }
 import ../launch { Launch }
+import ../patch { Patch }
 import ./region { Region }
 
 // A pen, and the region that its square canvas shows.
 pub data Sheet { pen: Pen, region: Region, pixels: F64 }
 
+// A survey's picture, ready to draw. The speed and spin are those of its top left pixel.
+pub data Chart { image: OffscreenCanvas, speed: Int, spin: Int, spacing: Int, sample_count: Int }
+
 fn Sheet.place(self, speed: Int, spin: Int) -> Vec2<F64> { @region.place(speed, spin) * @pixels }
+
+fn Sheet.length(self, steps: Int) -> F64 { F64(steps) / @region.side * @pixels }
 
 pub fn Sheet.draw_grid(self) {
   @pen.fill_style = night.css()
@@ -18,6 +25,36 @@ pub fn Sheet.draw_grid(self) {
   @pen.fill_style = chalk.css(0.07)
   for speed in @region.speed_ticks() { @pen.fill_rect(@place(speed, 0).x - 0.5, 0, 1, @pixels) }
   for spin in @region.spin_ticks() { @pen.fill_rect(0, @place(0, spin).y - 0.5, @pixels, 1) }
+}
+
+// Draws the chart where it shows through the patches. The newest is only `opened` of its full size.
+pub fn Sheet.draw_patches(self, patches: [Patch], opened: F64, chart: Chart?) {
+  @pen.save()
+  @pen.begin_path()
+  for i, patch in patches {
+    center = @place(patch.center.speed, patch.center.spin)
+    radius = @length(patch.radius) * (if i == patches.size - 1 { opened } else { 1.0 })
+    @pen.move_to(center.x + radius, center.y)
+    @pen.arc(center.x, center.y, radius, 0, tau)
+  }
+
+  // The fill covers the outlines where patches overlap, which leaves one around them all.
+  @pen.stroke_style = chalk.css(0.45)
+  @pen.line_width = 3
+  @pen.stroke()
+  @pen.fill_style = night.css()
+  @pen.fill()
+  @pen.clip()
+  if chart is some(ready) { @draw_chart(ready) }
+  @pen.restore()
+}
+
+fn Sheet.draw_chart(self, chart: Chart) {
+  pixel = @length(chart.spacing)
+  corner = @place(chart.speed, chart.spin) - pixel / 2.0
+  side = pixel * F64(chart.image.width)
+  @pen.image_smoothing_enabled = pixel < 3.0
+  @pen.draw_image(chart.image, corner.x, corner.y, side, side)
 }
 
 pub fn Sheet.draw_dots(self, entries: [Entry]) {

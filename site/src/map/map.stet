@@ -6,10 +6,33 @@ import ../coin { Face }
 import ../drawing { fresh_pen, size_of }
 import ../game
 import ../launch { speed_text }
+import ../patch { percent_charted }
+import ./charting
 import ./layers { Sheet }
 import ./viewport
 
+const opening_ms = 700.0
+
 live dots = game.journal.entries_on(game.surface)
+live percent = percent_charted(charting.patches)
+
+// How far the newest patch has opened, from 0 to 1.
+var opened = 1.0
+
+task open_new_patch {
+  restart on game.journal.entries.size
+
+  @opened = 1.0
+  latest = game.journal.entries.last() else return
+  if latest.patch is none or latest.attempt.surface != game.surface { return }
+
+  @opened = 0.0
+  start = await Window.next_frame()
+  while @opened < 1.0 {
+    remaining = max(1.0 - ((await Window.next_frame()) - start) / opening_ms, 0.0)
+    @opened = 1.0 - remaining.powi(3)
+  }
+}
 
 pub view MapPanel() {
   <section class="mapping" aria-label="The map">
@@ -27,6 +50,12 @@ pub view MapPanel() {
     <div class="plot">
       <div class="frame">
         <MapCanvas/>
+        if @dots.is_empty() {
+          <p class="unexplored">
+            <strong>"A pattern is hiding here."</strong>
+            "Every point is one exact toss. Call one right to uncover the map around it."
+          </p>
+        }
         <buttons.Buttons
           can_zoom_in={viewport.view_zoom.scale < viewport.deepest_zoom}
           can_zoom_out={viewport.view_zoom.scale > 1.0}
@@ -35,19 +64,47 @@ pub view MapPanel() {
       </div>
       <Axes/>
     </div>
+    <SurveyFigures/>
   </section>
+}
+
+view SurveyFigures() {
+  live sample_count = if charting.patches.is_empty() {
+    0
+  } else {
+    charting.chart?.sample_count else 0
+  }
+
+  <footer>
+    <span class="charted"><strong>"{@percent.to_fixed(1)}%"</strong>" charted"</span>
+    if charting.is_unavailable {
+      <span class="danger" role="alert">"The map couldn't be computed. Try reloading."</span>
+    } else {
+      <span class="sample-count muted">"{@sample_count.with_commas()} simulated tosses"</span>
+    }
+    <label>
+      <input
+        type="checkbox"
+        role="switch"
+        checked={charting.shows_samples}
+        on.change={charting.show_samples(checked)}
+      />
+      "Show samples"
+    </label>
+  </footer>
 }
 
 view MapCanvas() {
   var size = vec2(0.0, 0.0)
 
   task paint {
-    restart on @size, viewport.region, @dots, game.launch
+    restart on @size, viewport.region, @dots, game.launch, charting.chart, @opened
 
     await next_draw()
     pen = fresh_pen(document.element("canvas#map"), @size) else return
     sheet = Sheet { pen, region: viewport.region, pixels: @size.x }
     sheet.draw_grid()
+    sheet.draw_patches(charting.patches, @opened, charting.chart)
     sheet.draw_dots(@dots)
     sheet.draw_aim(game.launch)
   }
