@@ -70,9 +70,25 @@ h1 { font-size: 1.85rem; color: var(--chalk) }
 }
 .verdict .face-edge { text-shadow: 0 0 1.2rem white }
 
+/* Rays of light around a coin that's standing. */
+.triumph::before {
+  content: "";
+  position: absolute;
+  z-index: 1;
+  inset: 50% auto auto 50%;
+  width: 130%;
+  aspect-ratio: 1;
+  translate: -50% -50%;
+  background: repeating-conic-gradient(transparent 0deg, rgb(255 244 214 / 0.3) 5deg, transparent 10deg 15deg);
+  mask: radial-gradient(closest-side, transparent 26%, black 42%, transparent 85%);
+  pointer-events: none;
+}
+
 @media (prefers-reduced-motion: no-preference) {
+  .triumph::before { animation: shine 4s cubic-bezier(0.1, 0.8, 0.3, 1) }
   .verdict > * { animation: arrive 300ms ease-out }
 }
+@keyframes shine { from { opacity: 0; rotate: -60deg } }
 @keyframes arrive { from { opacity: 0; translate: 0 0.5rem } }
 
 /* The controls */
@@ -123,3 +139,42 @@ h1 { font-size: 1.85rem; color: var(--chalk) }
   pointer-events: none;
 }
 .unexplored strong { display: block; font: italic 1.5rem/1.5 var(--font-heading); color: var(--chalk) }
+
+/* The challenges */
+
+.challenges { grid-column: 1 / -1; display: flex; flex-wrap: wrap; gap: 0.5rem; margin: 0; padding: 0 }
+.challenges li {
+  flex: 1 1 12.5rem;
+  display: flex;
+  align-items: center;
+  gap: 0.5rem;
+  margin: 0;
+  padding: 0.5rem 0.7rem;
+  border: 1px solid var(--border);
+  border-radius: 10px;
+}
+.challenges li > div { flex: 1 }
+.challenges small { display: block; line-height: 1.25; color: var(--muted-foreground) }
+.challenges .badge { margin-inline-start: 0.4rem }
+.challenges .final { flex-basis: 22rem; border-color: rgb(236 230 218 / 0.4) }
+.challenges .met { background: rgb(126 240 200 / 0.06) }
+.mark { display: flex; color: var(--muted-foreground) }
+.met .mark { color: var(--mint) }
+
+.medal {
+  display: grid;
+  place-content: center;
+  width: 2.7rem;
+  height: 2.7rem;
+  border: 1px dashed var(--muted-foreground);
+  border-radius: 50%;
+  font-size: 0.7rem;
+  font-weight: 700;
+  color: var(--muted-foreground);
+}
+.medal.won {
+  border: 2px solid white;
+  background: linear-gradient(135deg, white, #a9b2bf);
+  box-shadow: 0 0 0.7rem rgb(255 255 255 / 0.4);
+  color: var(--night);
+}

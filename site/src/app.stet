@@ -1,6 +1,7 @@
 import icons { Icon }
 import widgets/toasts
 import widgets/tooltips
+import ./challenges { Challenges }
 import ./controls { Controls }
 import ./game
 import ./map/map { MapPanel }
@@ -15,7 +16,7 @@ view Page() {
       </hgroup>
     </header>
     <section class="tossing" aria-label="The toss">
-      <div class="stage">
+      <div class="stage" class.triumph={game.phase is :landed(verdict) and verdict.face == :edge}>
         <Stage/>
         <StageButtons/>
         <Result/>
@@ -23,6 +24,7 @@ view Page() {
       <Controls/>
     </section>
     <MapPanel/>
+    <Challenges/>
     <toasts.ToastList/>
     <tooltips.Tooltips/>
   </main>

@@ -17,8 +17,9 @@ pub data Entry {
   patch: Patch?,
   // Whether the same toss had been made before.
   is_repeat: Bool,
-  // How many blind calls in a row had been right, once this toss was over. A call is blind if its
-  // toss isn't a repeat, and isn't in a patch.
+  // Whether the map gave no sign of the result, by a dot or a patch.
+  is_blind: Bool,
+  // How many blind calls in a row had been right, once this toss was over.
   streak: Size,
 }
 
@@ -55,15 +56,12 @@ pub fn Journal.record(edit self, attempt: Attempt) {
 
   (surface, launch) = (attempt.surface, attempt.launch)
   face = outcome(surface, launch)
-  is_repeat = @result_of(surface, launch) is not none
-  var entry = Entry { attempt, face, patch: none, is_repeat, streak: @streak() }
+  is_repeat = @entries.any(it => it.attempt.surface == surface and it.attempt.launch == launch)
+  is_blind = not is_repeat and not @patches(surface).any(patch => patch.covers(launch))
+  var entry = Entry { attempt, face, patch: none, is_repeat, is_blind, streak: @streak() }
   if attempt.call == some(face) {
-    is_blind = @is_blind(surface, launch)
     if is_blind { entry.streak += 1 }
-    entry.patch = Patch {
-      center: launch,
-      radius: reward(face, if is_blind { entry.streak } else { 0 }),
-    }
+    entry.patch = Patch { center: launch, radius: earned_radius(entry) }
   } else if attempt.call is not none {
     entry.streak = 0
   }
@@ -71,9 +69,10 @@ pub fn Journal.record(edit self, attempt: Attempt) {
   @entries.push(entry)
 }
 
-fn reward(face: Face, streak: Size) -> Int {
-  if face == :edge { return edge_radius }
-  smallest_radius + radius_per_streak * min(streak, longest_rewarded_streak)
+fn earned_radius(entry: Entry) -> Int {
+  if entry.face == :edge { return edge_radius }
+  if not entry.is_blind { return smallest_radius }
+  smallest_radius + radius_per_streak * min(entry.streak, longest_rewarded_streak)
 }
 
 // Makes this the journal of exactly these attempts. It's usually just a toss behind them, and then
@@ -103,13 +102,4 @@ pub fn Journal.entries_on(self, surface: Surface) -> List<Entry> {
 
 pub fn Journal.patches(self, surface: Surface) -> List<Patch> {
   @entries.filter_map(entry => if entry.attempt.surface == surface { entry.patch } else { none })
-}
-
-// How this toss landed, if the player has made it.
-pub fn Journal.result_of(self, surface: Surface, launch: Launch) -> Face? {
-  @entries.first_where(it => it.attempt.surface == surface and it.attempt.launch == launch)?.face
-}
-
-pub fn Journal.is_blind(self, surface: Surface, launch: Launch) -> Bool {
-  @result_of(surface, launch) is none and not @patches(surface).any(patch => patch.covers(launch))
 }

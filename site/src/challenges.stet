@@ -1,0 +1,70 @@
+// The row of challenges, with a medal for an edge on each surface.
+import icons { Icon }
+import ./game
+import ./goals { Goal, winning_launch }
+import ./launch { Surface }
+
+pub view Challenges() {
+  <ol class="challenges" aria-label="Challenges">
+    for goal in Goal.all { <Challenge goal={goal}/> }
+    <FinalChallenge/>
+  </ol>
+}
+
+view Challenge(goal: Goal) {
+  live is_met = goal.is_met(game.journal)
+
+  <li class.met={@is_met}>
+    <Tick is_met={@is_met}/>
+    <div>
+      <strong>{goal.title}</strong>
+      if not @is_met and goal.progress(game.journal) is some(progress) {
+        <span class="badge">{progress}</span>
+      }
+      <small>{goal.hint}</small>
+    </div>
+  </li>
+}
+
+view FinalChallenge() {
+  live medal_count = Surface.all.count(surface => winning_launch(game.journal, surface) is not none)
+
+  <li class="final" class.met={@medal_count > 0}>
+    <Tick is_met={@medal_count > 0}/>
+    <div>
+      <strong>"Land it on its edge"</strong>
+      <small>
+        match @medal_count {
+          0 => "Zoom in on a white sliver."
+          1 | 2 => "Now try another surface."
+          else => "All three. That wasn't luck."
+        }
+      </small>
+    </div>
+    for surface in Surface.all { <Medal surface={surface}/> }
+  </li>
+}
+
+view Medal(surface: Surface) {
+  if winning_launch(game.journal, surface) is some(launch) {
+    <button
+      class="plain medal won"
+      aria-label="Set up your edge on {surface.name}"
+      data-tip="Set it up again: {launch.describe()}"
+      on.click={
+        game.choose_surface(surface)
+        game.aim(launch)
+      }
+    >
+      {surface.title}
+    </button>
+  } else {
+    <span class="medal" role="img" aria-label="No edge on {surface.name} yet">{surface.title}</span>
+  }
+}
+
+view Tick(is_met: Bool) {
+  <span class="mark" role="img" aria-label={if is_met { "Done" } else { "To do" }}>
+    <Icon name={if is_met { icons.circle_check } else { icons.circle }}/>
+  </span>
+}

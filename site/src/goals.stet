@@ -1,0 +1,61 @@
+// The challenges, which lead the player from a first call to an edge.
+import ./journal { Journal }
+import ./launch { Launch, Surface }
+import ./patch { percent_charted }
+import ./toss { Toss }
+
+const streak_wanted = 3
+const percent_wanted = 25
+
+pub table Goal | title: Str            | hint: Str {
+  call         | "Call a toss"         | "A right call uncovers a patch."
+  repeat       | "Repeat a toss"       | "Change nothing, and toss again."
+  streak       | "Call three in a row" | "Follow a stripe out into the dark."
+  chart        | "Chart a quarter"     | "Streaks earn larger patches."
+}
+
+pub fn Goal.is_met(self, journal: Journal) -> Bool {
+  match self {
+    :call => journal.entries.any(entry => entry.patch is not none)
+    :repeat => journal.entries.any(entry => entry.is_repeat)
+    :streak => journal.entries.any(entry => entry.streak >= streak_wanted)
+    :chart => most_charted(journal) >= percent_wanted
+  }
+}
+
+// How far the player has got toward a goal that takes several tosses.
+pub fn Goal.progress(self, journal: Journal) -> Text? {
+  match self {
+    :call | :repeat => none
+    :streak => "{journal.streak()}/{streak_wanted}"
+    :chart => "{most_charted(journal)}%"
+  }
+}
+
+fn most_charted(journal: Journal) -> Int {
+  var most = 0.0
+  for surface in Surface.all { most = max(most, percent_charted(journal.patches(surface))) }
+  most.floor().to_int_clamped()
+}
+
+// The toss that met the final challenge on a surface, if any has.
+pub fn winning_launch(journal: Journal, surface: Surface) -> Launch? {
+  // It takes a toss of the player's own, after which the coin was at rest on its edge.
+  claim if result is some(launch) {
+    any entry in journal.entries {
+      entry.attempt.surface == surface and entry.attempt.launch == launch
+    }
+  }
+
+  claim if result is some(launch) {
+    Toss(surface, launch).at_rest().resting_face() == some(:edge)
+  }
+
+  // No such toss goes uncredited.
+  claim if result is none {
+    every entry in journal.entries { entry.attempt.surface != surface or entry.face != :edge }
+  }
+
+  winner = try journal.entries.first_where(it => it.attempt.surface == surface and it.face == :edge)
+  winner.attempt.launch
+}
