@@ -1,11 +1,27 @@
 import icons { Icon }
+import widgets/dialog
 import widgets/toasts
 import widgets/tooltips
 import ./challenges { Challenges }
 import ./controls { Controls }
 import ./game
 import ./map/map { MapPanel }
+import ./map/viewport
+import ./saving
 import ./stage/stage { Stage }
+
+claim before saving.erase() { dialog.confirm returned true }
+
+action start_over() {
+  skip if running
+
+  detail = "This erases your dots, patches and medals on all three surfaces."
+  if await dialog.confirm("Start over?", detail: detail, accept: "Erase", is_destructive: true) {
+    game.pick_up_coin()
+    saving.erase()
+    viewport.zoom_on_aim(0.0)
+  }
+}
 
 view Page() {
   <main class="dark">
@@ -14,6 +30,10 @@ view Page() {
         <h1>"Heads, Tails or Edge"</h1>
         <p>"Think a coin toss is random? Try the same one twice."</p>
       </hgroup>
+      <button class="ghost" disabled={saving.journal.entries.is_empty()} on.click={start_over()}>
+        <Icon name={icons.rotate_ccw}/>
+        "Start over"
+      </button>
     </header>
     <section class="tossing" aria-label="The toss">
       <div class="stage" class.triumph={game.phase is :landed(verdict) and verdict.face == :edge}>
@@ -25,6 +45,7 @@ view Page() {
     </section>
     <MapPanel/>
     <Challenges/>
+    <dialog.ConfirmDialog/>
     <toasts.ToastList/>
     <tooltips.Tooltips/>
   </main>

@@ -3,6 +3,7 @@ import icons { Icon }
 import ./game
 import ./goals { Goal, winning_launch }
 import ./launch { Surface }
+import ./saving
 
 pub view Challenges() {
   <ol class="challenges" aria-label="Challenges">
@@ -12,13 +13,13 @@ pub view Challenges() {
 }
 
 view Challenge(goal: Goal) {
-  live is_met = goal.is_met(game.journal)
+  live is_met = goal.is_met(saving.journal)
 
   <li class.met={@is_met}>
     <Tick is_met={@is_met}/>
     <div>
       <strong>{goal.title}</strong>
-      if not @is_met and goal.progress(game.journal) is some(progress) {
+      if not @is_met and goal.progress(saving.journal) is some(progress) {
         <span class="badge">{progress}</span>
       }
       <small>{goal.hint}</small>
@@ -27,7 +28,8 @@ view Challenge(goal: Goal) {
 }
 
 view FinalChallenge() {
-  live medal_count = Surface.all.count(surface => winning_launch(game.journal, surface) is not none)
+  live medal_count =
+    Surface.all.count(surface => winning_launch(saving.journal, surface) is not none)
 
   <li class="final" class.met={@medal_count > 0}>
     <Tick is_met={@medal_count > 0}/>
@@ -46,7 +48,7 @@ view FinalChallenge() {
 }
 
 view Medal(surface: Surface) {
-  if winning_launch(game.journal, surface) is some(launch) {
+  if winning_launch(saving.journal, surface) is some(launch) {
     <button
       class="plain medal won"
       aria-label="Set up your edge on {surface.name}"

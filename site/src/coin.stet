@@ -1,5 +1,6 @@
 // The coin's shape, and what it means for it to be at rest. It spins about a level diameter, so it
 // stays in one upright plane, where its outline is a rectangle. Units are meters and seconds.
+import json { Json }
 import vectors { Vec2, vec2 }
 
 pub const radius = 0.025
@@ -20,6 +21,8 @@ pub table Face | title: Str {
   tails        | "Tails"
   edge         | "Edge"
 }
+
+pub Face is Json
 
 // The coin at one moment. The table is at y = 0. At an angle of 0 the coin is flat with heads up,
 // and angles are in radians, counterclockwise.

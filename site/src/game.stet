@@ -1,8 +1,9 @@
 // The state of play: what the player has chosen, and how far the toss has got.
 import ./coin { Face }
-import ./journal { Attempt, Journal }
+import ./journal { Attempt }
 import ./launch { Launch, Surface }
 import ./replay
+import ./saving
 import ./toss { Toss }
 import ./verdict { Verdict }
 
@@ -18,7 +19,6 @@ pub var launch = Launch { speed: 2500, spin: 2000 }
 pub var call: Face? = Face.heads
 pub var is_slow_motion = true
 pub var phase = Phase.ready
-pub var journal = Journal()
 
 pub live toss = Toss(@surface, @launch)
 pub live is_tumbling = @phase is :tumbling(_)
@@ -51,7 +51,7 @@ pub fn make_call(chosen: Face?) {
 pub fn toggle_slow_motion() { @is_slow_motion = not @is_slow_motion }
 
 // A toss that's under way lands first, as it was thrown and called, so a call can't be taken back.
-fn pick_up_coin() {
+pub fn pick_up_coin() {
   if @is_tumbling { land() }
   @phase = :ready
 }
@@ -76,6 +76,6 @@ task tumble {
 
 // A toss counts from the moment that the coin is shown at rest.
 fn land() {
-  @journal.record(Attempt { surface: @surface, launch: @launch, call: @call })
-  @phase = :landed(verdict.of_latest(@journal))
+  saving.record(Attempt { surface: @surface, launch: @launch, call: @call })
+  @phase = :landed(verdict.of_latest(saving.journal))
 }

@@ -46,3 +46,5 @@ pub fn map_pixel(tab: BrowserTab, x: F64, y: F64) -> Text {
     else => "{color.r} {color.g} {color.b}"
   }
 }
+
+pub fn shown_tally(tab: BrowserTab) -> Text { tab.texts(css(".key li, .charted")).join(", ") }

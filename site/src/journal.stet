@@ -1,4 +1,5 @@
 // The player's tosses, and what their calls have earned.
+import json { Json }
 import ./coin { Face }
 import ./launch { Launch, Surface }
 import ./patch { Patch }
@@ -10,6 +11,7 @@ const longest_rewarded_streak = 4
 const edge_radius = 1100
 
 pub data Attempt { surface: Surface, launch: Launch, call: Face? }
+pub Attempt is Json
 
 pub data Entry {
   attempt: Attempt,

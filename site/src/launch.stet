@@ -1,5 +1,6 @@
 // What the player chooses for a toss. The settings are whole numbers, so that a toss can be written
 // down and repeated exactly.
+import json { Json }
 
 pub const lowest_setting = 800
 pub const highest_setting = 4000
@@ -12,6 +13,7 @@ pub fn nearest_setting(amount: F64) -> Setting {
 
 // The speed is in millimeters a second, and the spin is in degrees a second.
 pub data Launch { speed: Setting, spin: Setting }
+pub Launch is Json
 
 // A speed in meters a second, such as "2.500".
 pub fn speed_text(speed: Int) -> Text { "{speed / 1000}.{(speed % 1000).zero_pad(3)}" }
@@ -24,3 +26,5 @@ pub table Surface | title: Str | bounce: F64 | friction: F64 {
   wood            | "Wood"     | 0.38        | 0.3
   stone           | "Stone"    | 0.55        | 0.2
 }
+
+pub Surface is Json

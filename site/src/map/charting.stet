@@ -4,6 +4,7 @@ import worker
 import ../drawing { offscreen_pen }
 import ../game
 import ../launch { Surface }
+import ../saving
 import ./layers { Chart }
 import ./picture { Picture }
 import ./surveyor { Progress, Request, Surveyor }
@@ -12,7 +13,7 @@ import ./viewport
 pub var shows_samples = false
 pub var is_unavailable = false
 
-pub live patches = game.journal.patches(game.surface)
+pub live patches = saving.journal.patches(game.surface)
 
 live request = Request {
   surface: game.surface,
@@ -29,7 +30,7 @@ pub live chart: Chart? = @charts.get(game.surface)
 pub fn show_samples(is_shown: Bool) { @shows_samples = is_shown }
 
 task survey_patches {
-  run while game.journal.entries.any(entry => entry.patch is not none)
+  run while saving.journal.entries.any(entry => entry.patch is not none)
 
   @charts.clear()
   var kept = await worker.keep(() => Surveyor()) else {

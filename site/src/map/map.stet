@@ -7,23 +7,24 @@ import ../drawing { fresh_pen, size_of }
 import ../game
 import ../launch { speed_text }
 import ../patch { percent_charted }
+import ../saving
 import ./charting
 import ./layers { Sheet }
 import ./viewport
 
 const opening_ms = 700.0
 
-live dots = game.journal.entries_on(game.surface)
+live dots = saving.journal.entries_on(game.surface)
 live percent = percent_charted(charting.patches)
 
 // How far the newest patch has opened, from 0 to 1.
 var opened = 1.0
 
 task open_new_patch {
-  restart on game.journal.entries.size
+  restart on saving.journal.entries.size
 
   @opened = 1.0
-  latest = game.journal.entries.last() else return
+  latest = saving.journal.entries.last() else return
   if latest.patch is none or latest.attempt.surface != game.surface { return }
 
   @opened = 0.0

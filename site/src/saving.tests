@@ -1,0 +1,63 @@
+import test_tabs { css, wait }
+import ./helpers { map_shows, open_game, shown_tally, shown_verdict, toss_at }
+
+with test_tabs
+
+const nothing_yet = "Heads 0, Tails 0, Edge 0, 0.0% charted"
+
+test "the dots, patches and medals are back after a reload" {
+  tab = open_game()
+  toss_at(tab, 2500, "Call heads")
+  toss_at(tab, 2319, "No call")
+  tab.reload()
+  wait(1s)
+  expect shown_tally(tab) == "Heads 1, Tails 0, Edge 1, 4.9% charted"
+  expect map_shows(tab, 2150, 2000) == "tails" and tab.texts(css(".won")) == ["Felt"]
+}
+
+test "two tabs that toss at once keep both tosses, and each announces its own" {
+  (first, second) = (open_game(), open_game())
+  second.type("Speed in m/s", "1.2")
+  first.click("Toss")
+  second.click("Toss")
+  wait(3s)
+  expect shown_verdict(first)[0] == "Heads" and shown_verdict(second)[0] == "Tails"
+  expect shown_tally(first) == "Heads 1, Tails 1, Edge 0, 4.9% charted"
+  expect shown_tally(second) == shown_tally(first)
+}
+
+test "starting over asks first, and erases a toss that's in the air too" {
+  tab = open_game()
+  toss_at(tab, 2500, "Call heads")
+  tab.click("Start over")
+  tab.click("Cancel")
+  expect shown_tally(tab) == "Heads 1, Tails 0, Edge 0, 4.9% charted"
+
+  tab.click("Toss it again")
+  tab.click("Start over")
+  tab.click("Erase")
+  wait(3s)
+  expect shown_tally(tab) == nothing_yet and map_shows(tab, 2150, 2000) == "blank"
+
+  toss_at(tab, 1600, "Call heads")
+  wait(1s)
+  expect map_shows(tab, 1760, 2000) == "heads" and map_shows(tab, 2150, 2000) == "blank"
+}
+
+test "play goes on when storage is full" {
+  tab = open_game()
+  tab.set_storage_full(true)
+  toss_at(tab, 2500, "Call heads")
+  toss_at(tab, 1200, "Call heads")
+  expect shown_tally(tab) == "Heads 1, Tails 1, Edge 0, 4.9% charted"
+}
+
+test "a saved toss that's out of range gives a fresh start" {
+  tab = open_game()
+  for (speed, tally) in [(1200, "Heads 0, Tails 1, Edge 0, 0.0% charted"), (9, nothing_yet)] {
+    text = `{"attempts":[{"surface":"felt","launch":{"speed":SPEED,"spin":2000},"call":null}]}`
+    tab.store(:local, "journal", text.replace("SPEED", "{speed}"))
+    tab.reload()
+    expect shown_tally(tab) == tally
+  }
+}
