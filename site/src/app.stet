@@ -5,6 +5,7 @@ import widgets/tooltips
 import ./challenges { Challenges }
 import ./controls { Controls }
 import ./game
+import ./knocks
 import ./map/map { MapPanel }
 import ./map/viewport
 import ./saving
@@ -61,6 +62,15 @@ view StageButtons() {
       on.click={game.toggle_slow_motion()}
     >
       <Icon name={icons.snail}/>
+    </button>
+    <button
+      class="icon ghost"
+      aria-label="Sound"
+      data-tip="Sound"
+      aria-pressed={knocks.is_on}
+      on.click={knocks.toggle()}
+    >
+      <Icon name={if knocks.is_on { icons.volume_2 } else { icons.volume_x }}/>
     </button>
   </div>
 }

@@ -1,6 +1,7 @@
 // The state of play: what the player has chosen, and how far the toss has got.
 import ./coin { Face }
 import ./journal { Attempt }
+import ./knocks
 import ./launch { Launch, Surface }
 import ./replay
 import ./saving
@@ -57,7 +58,9 @@ pub fn pick_up_coin() {
 }
 
 pub fn toss_or_skip() {
-  if @is_tumbling { land() } else { @phase = :tumbling(0.0) }
+  if @is_tumbling { return land() }
+  knocks.get_ready()
+  @phase = :tumbling(0.0)
 }
 
 task tumble {
@@ -67,7 +70,12 @@ task tumble {
   while @time < replay.end_time(@toss) {
     now = await Window.next_frame()
     rate = if @is_slow_motion { slow_motion_rate } else { 1.0 }
-    @phase = :tumbling(@time + min(now - last_frame, longest_frame_ms) / 1000.0 * rate)
+    later = @time + min(now - last_frame, longest_frame_ms) / 1000.0 * rate
+    if replay.hardest_bounce(@toss, @time, later) is some(hardness) {
+      knocks.play(@surface, hardness)
+    }
+
+    @phase = :tumbling(later)
     last_frame = now
   }
 

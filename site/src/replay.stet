@@ -25,3 +25,16 @@ pub fn coin_at(toss: Toss, time: F64) -> Coin {
     angle: before.angle + (after.angle - before.angle) * share,
   }
 }
+
+// The largest change of speed in a bounce between two times, or none if there's no bounce then.
+pub fn hardest_bounce(toss: Toss, after: F64, up_to: F64) -> F64? {
+  var hardest: F64? = none
+  for i in 1..toss.path.size {
+    (before, coin) = (toss.path[i - 1], toss.path[i])
+    if coin.time == before.time and after < coin.time <= up_to {
+      hardest = max(hardest else 0.0, (coin.velocity - before.velocity).length())
+    }
+  }
+
+  hardest
+}
