@@ -178,3 +178,21 @@ h1 { font-size: 1.85rem; color: var(--chalk) }
   box-shadow: 0 0 0.7rem rgb(255 255 255 / 0.4);
   color: var(--night);
 }
+
+/* The help */
+
+dialog.help { width: 40rem }
+.help header { display: flex; align-items: center; justify-content: space-between }
+.help p { color: var(--muted-foreground) }
+.help strong { color: var(--chalk) }
+
+/* On a narrow screen, the map goes under the toss. */
+
+@media (width < 56rem) {
+  main { grid-template-columns: minmax(0, 1fr); max-width: 40rem; padding-inline: 0.9rem }
+  main > header { align-items: start }
+  h1 { font-size: 1.45rem }
+  .stage { min-height: min(66vw, 22rem) }
+  .verdict { top: 0.3rem; font-size: 0.8rem; line-height: 1.25 }
+  .verdict strong { font-size: 1.6rem }
+}

@@ -5,6 +5,8 @@ import widgets/tooltips
 import ./challenges { Challenges }
 import ./controls { Controls }
 import ./game
+import ./help { HelpButton }
+import ./keyboard
 import ./knocks
 import ./map/map { MapPanel }
 import ./map/viewport
@@ -25,15 +27,21 @@ action start_over() {
 }
 
 view Page() {
-  <main class="dark">
+  <main class="dark" on.keydown={keyboard.press(event)}>
     <header>
       <hgroup>
         <h1>"Heads, Tails or Edge"</h1>
         <p>"Think a coin toss is random? Try the same one twice."</p>
       </hgroup>
-      <button class="ghost" disabled={saving.journal.entries.is_empty()} on.click={start_over()}>
+      <HelpButton/>
+      <button
+        class="ghost"
+        aria-label="Start over"
+        disabled={saving.journal.entries.is_empty()}
+        on.click={start_over()}
+      >
         <Icon name={icons.rotate_ccw}/>
-        "Start over"
+        <span class="wide-only">"Start over"</span>
       </button>
     </header>
     <section class="tossing" aria-label="The toss">

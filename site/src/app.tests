@@ -1,0 +1,39 @@
+import test_tabs { css, role }
+import ./helpers { open_game, shown_tally, shown_verdict, toss_at }
+
+with test_tabs
+
+test "a toss can be called and made from the keyboard" {
+  tab = open_game()
+  for key in ["t", "f", "f"] { tab.press(key) }
+  expect shown_verdict(tab) == ["Heads", "You called tails. Call heads and toss it again."]
+
+  tab.press_in(css("input[aria-label=Speed]"), "right")
+  for key in ["h", "f", "f", "z"] { tab.press(key) }
+  expect shown_tally(tab) == "Heads 2, Tails 0, Edge 0, 4.9% charted"
+  expect not tab.is_disabled("Zoom out")
+}
+
+test "the help opens and closes, and no key tosses the coin behind it" {
+  tab = open_game()
+  tab.click("How it works")
+  expect tab.has_text(role(:dialog), "Nothing here is random.")
+  tab.press("f")
+  tab.click("Close")
+  expect tab.count(role(:dialog)) == 0 and tab.texts(css(".toss")) == ["Toss"]
+}
+
+test "the page fits a phone and a tablet" {
+  tab = open_game()
+  toss_at(tab, 2319, "Call heads")
+  for width in [340, 800, 920] {
+    tab.resize(width, 800)
+    expect not tab.overflows_horizontally(css("html"))
+    expect tab.bounding_box(css("#map")).width > 240.0
+  }
+}
+
+test "random use doesn't break the page" {
+  set_time_limit(2m)
+  open_game().run_random_steps(60)
+}
