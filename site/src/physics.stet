@@ -29,8 +29,12 @@ pub fn step(coin: Coin, surface: Surface) -> Coin {
     }
   }
 
-  if corners.any(corner => coin.touches_at(corner)) { return lean(coin, corners, surface) }
+  if corners.any(corner => stays_down(coin, corner)) { return lean(coin, corners, surface) }
   fly(coin, time_in_the_clear(coin, corners))
+}
+
+fn stays_down(coin: Coin, corner: Vec2<F64>) -> Bool {
+  coin.touches_at(corner) and coin.velocity_at(corner).y < slowest_bounce
 }
 
 fn fly(coin: Coin, seconds: F64) -> Coin {
@@ -51,7 +55,7 @@ fn time_in_the_clear(coin: Coin, low_corners: [Vec2<F64>]) -> F64 {
   var seconds = longest_flight_step
   for low_corner in low_corners {
     for corner in [low_corner, -low_corner] {
-      height = coin.center.y + corner.y
+      height = gap_under(coin, corner)
       rise = coin.velocity_at(corner).y
       seconds = min(seconds, (rise + (rise * rise + 2.0 * pull * height).sqrt()) / pull)
     }
@@ -72,24 +76,42 @@ fn bounce(take coin: Coin, corner: Vec2<F64>, surface: Surface) -> Coin {
 // A step of sliding, rocking or toppling. What the table does at one corner moves the other, so the
 // two impulses are corrected in turn for a few rounds.
 fn lean(take coin: Coin, corners: [Vec2<F64>; 2], surface: Surface) -> Coin {
-  coin.velocity.y -= gravity * contact_step
+  seconds = time_leaning(coin, corners)
+  coin.velocity.y -= gravity * seconds
   var impulses = [vec2(0.0, 0.0); 2]
   for _ in 0..contact_rounds {
     for i, corner in corners {
-      impulses[i] = support(edit coin, corner, impulses[i], surface)
+      impulses[i] = support(edit coin, corner, impulses[i], surface, seconds)
     }
   }
 
-  coin.time += contact_step
-  coin.center += coin.velocity * contact_step
-  coin.angle += coin.spin * contact_step
+  coin.time += seconds
+  coin.center += coin.velocity * seconds
+  coin.angle += coin.spin * seconds
   coin
+}
+
+// The step ends early if the other corner is about to land, so that its bounce isn't lost.
+fn time_leaning(coin: Coin, corners: [Vec2<F64>]) -> F64 {
+  var seconds = contact_step
+  for corner in corners {
+    fall = -coin.velocity_at(corner).y
+    if fall > slowest_bounce { seconds = min(seconds, gap_under(coin, corner) / fall) }
+  }
+
+  seconds
 }
 
 // Corrects the impulse that the table has given a corner in this step, and returns the new total.
 // The table never pulls, and it lets a corner that's above it fall that far.
-fn support(edit coin: Coin, corner: Vec2<F64>, given: Vec2<F64>, surface: Surface) -> Vec2<F64> {
-  allowed_fall = max(coin.center.y + corner.y, 0.0) / contact_step
+fn support(
+  edit coin: Coin,
+  corner: Vec2<F64>,
+  given: Vec2<F64>,
+  surface: Surface,
+  seconds: F64,
+) -> Vec2<F64> {
+  allowed_fall = gap_under(coin, corner) / seconds
   excess_fall = -coin.velocity_at(corner).y - allowed_fall
   push = max(given.y + excess_fall / give(corner, up), 0.0)
   strike(edit coin, corner, up * (push - given.y))
@@ -99,6 +121,8 @@ fn support(edit coin: Coin, corner: Vec2<F64>, given: Vec2<F64>, surface: Surfac
   strike(edit coin, corner, along * (drag - given.x))
   vec2(drag, push)
 }
+
+fn gap_under(coin: Coin, corner: Vec2<F64>) -> F64 { max(coin.center.y + corner.y, 0.0) }
 
 fn stopping_impulse(coin: Coin, corner: Vec2<F64>, direction: Vec2<F64>) -> F64 {
   -coin.velocity_at(corner).dot(direction) / give(corner, direction)

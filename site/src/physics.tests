@@ -39,3 +39,19 @@ test "no step adds energy, or sinks the coin into the table" (surface: Surface, 
     expect path[i].low_corners().all(corner => path[i].center.y + corner.y > -0.0002)
   }
 }
+
+test "a coin that lands almost flat bounces as high as one that lands flat" {
+  expect rebound_height(0.0) > 0.02
+  expect rebound_height(0.002).is_near(rebound_height(0.0), 0.001)
+}
+
+fn rebound_height(tilt: F64) -> F64 {
+  var coin = Coin { center: vec2(0.0, 0.005), velocity: vec2(0.0, -3.0), angle: tilt }
+  var highest = 0.0
+  while coin.resting_face() is none {
+    coin = step(coin, :stone)
+    highest = max(highest, coin.center.y + max(coin.velocity.y, 0.0).powi(2) / (2.0 * gravity))
+  }
+
+  highest
+}
