@@ -7,7 +7,7 @@ test "the buttons move a setting by one step" {
   tab = open_game()
   tab.click("Speed up")
   tab.click("Spin down")
-  expect shown_settings(tab) == "2.501 1999"
+  expect shown_settings(tab) == "2.401 1999"
 }
 
 test "a typed speed becomes the nearest one that's allowed" {
@@ -29,6 +29,6 @@ test "text that isn't a number leaves the setting as it was, and the page says s
   tab = open_game()
   tab.type("Spin in °/s", each("", "fast"))
   tab.press("enter")
-  expect shown_settings(tab) == "2.500 2000"
+  expect shown_settings(tab) == "2.400 2000"
   expect tab.is_visible("Spin has to be a number, so it's still 2000 °/s.")
 }

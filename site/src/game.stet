@@ -8,15 +8,13 @@ import ./saving
 import ./toss { Toss }
 import ./verdict { Verdict }
 
-const slow_motion_rate = 0.33
-
 // A hidden tab gets no frames, so a longer gap than this counts as this long.
 const longest_frame_ms = 100.0
 
 pub type Phase = ready | tumbling(seconds: F64) | landed(Verdict)
 
 pub var surface = Surface.felt
-pub var launch = Launch { speed: 2500, spin: 2000 }
+pub var launch = Launch { speed: 2400, spin: 2000 }
 pub var call: Face? = Face.heads
 pub var is_slow_motion = true
 pub var phase = Phase.ready
@@ -69,7 +67,7 @@ task tumble {
   var last_frame = await Window.next_frame()
   while @time < replay.end_time(@toss) {
     now = await Window.next_frame()
-    rate = if @is_slow_motion { slow_motion_rate } else { 1.0 }
+    rate = if @is_slow_motion { replay.slow_motion_rate(@toss, @time) } else { 1.0 }
     later = @time + min(now - last_frame, longest_frame_ms) / 1000.0 * rate
     if replay.hardest_bounce(@toss, @time, later) is some(hardness) {
       knocks.play(@surface, hardness)

@@ -5,7 +5,16 @@ import ./toss { Toss }
 // A replay lingers this long on the coin at rest, while the camera closes in.
 const lingering_seconds = 0.1
 
+const flying_rate = 0.4
+const landing_rate = 0.17
+
 pub fn end_time(toss: Toss) -> F64 { toss.duration() + lingering_seconds }
+
+// Slow motion is slowest near the table, where the result is decided.
+pub fn slow_motion_rate(toss: Toss, time: F64) -> F64 {
+  if time > toss.duration() { return flying_rate }
+  (coin_at(toss, time).center.y * 5.0).clamp(landing_rate, flying_rate)
+}
 
 // Where the coin is at any time. Between two steps it follows a parabola, which is exact in flight.
 pub fn coin_at(toss: Toss, time: F64) -> Coin {

@@ -18,7 +18,7 @@ test "the dot doesn't give the result away while the coin is in the air" {
   tab = open_game()
   tab.click("Toss")
   wait(1s)
-  expect map_shows(tab, 2500, 2000) == "blank"
+  expect map_shows(tab, 2400, 2000) == "blank"
   wait(2s)
-  expect map_shows(tab, 2500, 2000) == "heads"
+  expect map_shows(tab, 2400, 2000) == "heads"
 }

@@ -22,12 +22,12 @@ test "a click aims, to within a pixel" {
 test "the buttons zoom in on the aim, where an arrow key moves it by one step" {
   tab = open_game()
   tab.press_in(css("#map"), "up")
-  expect shown_settings(tab) == "2.500 2032"
+  expect shown_settings(tab) == "2.400 2032"
   for _ in 0..6 { tab.click("Zoom in") }
-  expect speed_ticks(tab) == "2.480 2.490 2.500 2.510 2.520"
+  expect speed_ticks(tab) == "2.380 2.390 2.400 2.410 2.420"
   expect tab.texts(css(".spin-axis .tick")) == ["2010", "2020", "2030", "2040", "2050"]
   tab.press_in(css("#map"), "left")
-  expect shown_settings(tab) == "2.499 2032"
+  expect shown_settings(tab) == "2.399 2032"
 }
 
 test "the view follows an aim that leaves it" {
@@ -45,7 +45,7 @@ test "a drag moves the view and leaves the aim" {
   tab.pointer_down()
   point_to(tab, 2000, 3000)
   tab.pointer_up()
-  expect speed_ticks(tab) == "2.500 3.000 3.500" and shown_settings(tab) == "2.500 2000"
+  expect speed_ticks(tab) == "2.500 3.000 3.500" and shown_settings(tab) == "2.400 2000"
 }
 
 test "a pinch or the wheel zooms, and leaves the aim" {
@@ -61,5 +61,5 @@ test "a pinch or the wheel zooms, and leaves the aim" {
     tab.scroll_by(css("#map"), 0.0, -400.0)
   }
 
-  expect speed_ticks(tab) != whole and shown_settings(tab) == "2.500 2000"
+  expect speed_ticks(tab) != whole and shown_settings(tab) == "2.400 2000"
 }
