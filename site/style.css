@@ -113,7 +113,8 @@ h1 { font-size: 1.85rem; color: var(--chalk) }
   gap: 0.2rem 0.75rem;
   font-variant-numeric: tabular-nums;
 }
-.mapping h2 { font-size: 1.2rem; color: var(--chalk) }
+.mapping h2 { margin: 0; font-size: 1.2rem; color: var(--chalk) }
+.magnifier > * { position: static }
 .key { display: flex; gap: 0.9rem; margin: 0; padding: 0; list-style: none }
 .key li { display: flex; align-items: center; gap: 0.35rem; margin: 0 }
 
@@ -193,6 +194,7 @@ dialog.help { width: 40rem }
   main > header { align-items: start }
   h1 { font-size: 1.45rem }
   .stage { min-height: min(66vw, 22rem) }
+  .key { order: 1; flex-basis: 100% }
   .verdict { top: 0.3rem; font-size: 0.8rem; line-height: 1.25 }
   .verdict strong { font-size: 1.6rem }
 }

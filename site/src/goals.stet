@@ -8,10 +8,10 @@ const streak_wanted = 3
 const percent_wanted = 25
 
 pub table Goal | title: Str            | hint: Str {
-  call         | "Call a toss"         | "A right call uncovers a patch."
-  repeat       | "Repeat a toss"       | "Change nothing, and toss again."
-  streak       | "Call three in a row" | "Follow a stripe out into the dark."
-  chart        | "Chart a quarter"     | "Streaks earn larger patches."
+  call         | "Call a toss"         | "Be right, and earn a patch."
+  repeat       | "Repeat a toss"       | "Change nothing, and toss."
+  streak       | "Call three in a row" | "Each one out in the dark."
+  chart        | "Chart a quarter"     | "Streaks uncover more."
 }
 
 pub fn Goal.is_met(self, journal: Journal) -> Bool {

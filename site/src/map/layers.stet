@@ -9,6 +9,8 @@ import ../launch { Launch }
 import ../patch { Patch }
 import ./region { Region }
 
+pub const dot_radius = 7.0
+
 // A pen, and the region that its square canvas shows.
 pub data Sheet { pen: Pen, region: Region, pixels: F64 }
 
@@ -60,7 +62,7 @@ fn Sheet.draw_chart(self, chart: Chart) {
 pub fn Sheet.draw_dots(self, entries: [Entry]) {
   for entry in entries {
     center = @place(entry.attempt.launch.speed, entry.attempt.launch.spin)
-    for (radius, color) in [(7.0, chalk), (6.0, night), (4.5, colors.of_face(entry.face))] {
+    for (radius, color) in [(dot_radius, chalk), (6.0, night), (4.5, colors.of_face(entry.face))] {
       @pen.fill_style = color.css()
       trace_circle(@pen, center, radius)
       @pen.fill()

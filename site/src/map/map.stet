@@ -5,7 +5,6 @@ import extra/zoomable/buttons
 import ../coin { Face }
 import ../drawing { fresh_pen, size_of }
 import ../game
-import ../launch { speed_text }
 import ../patch { percent_charted }
 import ../saving
 import ./charting
@@ -47,6 +46,13 @@ pub view MapPanel() {
           </li>
         }
       </ul>
+      <div class="magnifier">
+        <buttons.Buttons
+          can_zoom_in={viewport.view_zoom.scale < viewport.deepest_zoom}
+          can_zoom_out={viewport.view_zoom.scale > 1.0}
+          on.zoom={viewport.zoom_on_aim(value)}
+        />
+      </div>
     </header>
     <div class="plot">
       <div class="frame">
@@ -57,11 +63,6 @@ pub view MapPanel() {
             "Every point is one exact toss. Call one right to uncover the map around it."
           </p>
         }
-        <buttons.Buttons
-          can_zoom_in={viewport.view_zoom.scale < viewport.deepest_zoom}
-          can_zoom_out={viewport.view_zoom.scale > 1.0}
-          on.zoom={viewport.zoom_on_aim(value)}
-        />
       </div>
       <Axes/>
     </div>
@@ -132,7 +133,7 @@ view Axes() {
   <div class="speed-axis" aria-hidden="true">
     for speed in viewport.region.speed_ticks() {
       <span class="tick" style.left="{viewport.region.place(speed, 0).x * 100.0}%">
-        {speed_text(speed)}
+        "{F64(speed) / 1000.0}"
       </span>
     }
     <span class="axis-name">"Upward speed, m/s"</span>

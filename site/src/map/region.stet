@@ -28,11 +28,21 @@ pub fn Region.place(self, speed: Int, spin: Int) -> Vec2<F64> {
   vec2((F64(speed) - @left) / @side, 1.0 - (F64(spin) - @bottom) / @side)
 }
 
-pub fn Region.launch_at(self, place: Vec2<F64>) -> Launch {
+fn Region.launch_at(self, place: Vec2<F64>) -> Launch {
   Launch {
     speed: nearest_setting(@left + place.x * @side),
     spin: nearest_setting(@bottom + (1.0 - place.y) * @side),
   }
+}
+
+// A point within `reach` of a dot picks that dot, so that an earlier toss can be repeated exactly.
+pub fn Region.pick(self, point: Vec2<F64>, dots: [Launch], reach: F64) -> Launch {
+  nearest = dots.min_by(dot => @distance(point, dot)) else return @launch_at(point)
+  if @distance(point, nearest) <= reach { nearest } else { @launch_at(point) }
+}
+
+fn Region.distance(self, point: Vec2<F64>, dot: Launch) -> F64 {
+  (@place(dot.speed, dot.spin) - point).length()
 }
 
 // How far apart the closest samples are. Any closer, and they'd be too fine to see.

@@ -4,6 +4,8 @@ import extra/gestures { Motion }
 import extra/zoomable/zoom { Extent, Zoom }
 import ../game
 import ../launch { Launch, nearest_setting }
+import ../saving
+import ./layers { dot_radius }
 import ./region { Region }
 
 pub const deepest_zoom = 64.0
@@ -26,9 +28,9 @@ pub fn move(event: PointerEvent) {
 
 pub fn lift(event: PointerEvent) {
   is_tap = @pointers.lift(event)
-  if is_tap {
-    game.aim(@region.launch_at(vec2(event.x, event.y) / event.width))
-  }
+  if not is_tap { return }
+  dots = saving.journal.entries_on(game.surface).map(entry => entry.attempt.launch)
+  game.aim(@region.pick(vec2(event.x, event.y) / event.width, dots, dot_radius / event.width))
 }
 
 pub fn turn_wheel(event: PointerEvent) {

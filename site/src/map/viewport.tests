@@ -24,7 +24,7 @@ test "the buttons zoom in on the aim, where an arrow key moves it by one step" {
   tab.press_in(css("#map"), "up")
   expect shown_settings(tab) == "2.400 2032"
   for _ in 0..6 { tab.click("Zoom in") }
-  expect speed_ticks(tab) == "2.380 2.390 2.400 2.410 2.420"
+  expect speed_ticks(tab) == "2.38 2.39 2.4 2.41 2.42"
   expect tab.texts(css(".spin-axis .tick")) == ["2010", "2020", "2030", "2040", "2050"]
   tab.press_in(css("#map"), "left")
   expect shown_settings(tab) == "2.399 2032"
@@ -34,18 +34,18 @@ test "the view follows an aim that leaves it" {
   tab = open_game()
   for _ in 0..6 { tab.click("Zoom in") }
   tab.type(css("input[aria-label=Speed]"), "800")
-  expect speed_ticks(tab) == "0.800 0.810 0.820 0.830 0.840"
+  expect speed_ticks(tab) == "0.8 0.81 0.82 0.83 0.84"
 }
 
 test "a drag moves the view and leaves the aim" {
   tab = open_game()
   tab.click("Zoom in")
-  expect speed_ticks(tab) == "2.000 2.500 3.000"
+  expect speed_ticks(tab) == "2 2.5 3"
   point_to(tab, 3000, 3000)
   tab.pointer_down()
   point_to(tab, 2000, 3000)
   tab.pointer_up()
-  expect speed_ticks(tab) == "2.500 3.000 3.500" and shown_settings(tab) == "2.400 2000"
+  expect speed_ticks(tab) == "2.5 3 3.5" and shown_settings(tab) == "2.400 2000"
 }
 
 test "a pinch or the wheel zooms, and leaves the aim" {
@@ -62,4 +62,13 @@ test "a pinch or the wheel zooms, and leaves the aim" {
   }
 
   expect speed_ticks(tab) != whole and shown_settings(tab) == "2.400 2000"
+}
+
+test "a click on a dot aims at exactly that toss" {
+  tab = open_game()
+  for speed in [1234, 3000] { helpers.toss_at(tab, speed, "No call") }
+  point_to(tab, 1255, 2015)
+  tab.pointer_down()
+  tab.pointer_up()
+  expect shown_settings(tab) == "1.234 2000"
 }

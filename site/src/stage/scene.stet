@@ -59,6 +59,7 @@ fn draw_height_marks(pen: Pen, camera: Camera) {
   pen.font = "11px system-ui, sans-serif"
   for centimeters in 10..=100 by 10 {
     y = camera.project(vec3(camera.focus.x, F64(centimeters) / 100.0, 0.0)).y
+    if y < 10.0 { break }
     pen.fill_style = chalk.css(0.08)
     pen.fill_rect(58, y, camera.size.x, 1)
     pen.fill_style = chalk.css(0.5)
