@@ -66,7 +66,7 @@ h1 { font-size: 1.85rem; color: var(--chalk) }
 .verdict strong {
   display: block;
   font: 700 2.4rem/1.15 var(--font-heading);
-  color: color-mix(in oklab, var(--face), white 30%);
+  color: color-mix(in oklab, var(--face), white 48%);
 }
 .verdict .face-edge { text-shadow: 0 0 1.2rem white }
 

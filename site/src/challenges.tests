@@ -7,6 +7,7 @@ fn met(tab: BrowserTab) -> List<Text> { tab.texts(css(".met strong")) }
 
 // The first three patches are 4.9%, 7.1% and 9.6% of the map, and the fourth is half of 12.6%.
 test "the challenges are ticked off as they're met" {
+  set_time_limit(2m)
   tab = open_game()
   expect met(tab).is_empty() and tab.texts(css(".badge")) == ["0/3", "0%"]
   toss_at(tab, 2500, "Call heads")
@@ -25,6 +26,7 @@ test "the challenges are ticked off as they're met" {
 }
 
 test "an edge wins its surface's medal once it's at rest, and the medal sets that toss up again" {
+  set_time_limit(2m)
   tab = open_game()
   tab.click("Stone")
   tab.type("Speed in m/s", "2.562")

@@ -12,7 +12,7 @@ pub const reach = (radius * radius + half_thickness * half_thickness).sqrt()
 // A corner that's closer than this to the table is touching it.
 const touching_gap = 0.00001
 
-// At these speeds the coin has a thousandth of the energy that it would need to fall off its edge.
+// At these speeds the coin has under a thousandth of the energy that it needs to fall off its edge.
 const resting_speed = 0.001
 const resting_spin = 0.04
 

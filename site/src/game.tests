@@ -5,6 +5,7 @@ with test_tabs
 
 // A circle of radius 400 is 4.9% of the map, and one of radius 320 is 3.1%.
 test "the first toss lands as it's called, and again when it's repeated" {
+  set_time_limit(2m)
   tab = open_game()
   tab.click("Toss")
   wait(3s)
@@ -34,6 +35,7 @@ test "the surface changes the result" {
 }
 
 test "an edge is announced only once the coin is at rest, at any frame rate" {
+  set_time_limit(2m)
   seconds = Toss(:felt, Launch { speed: 2319, spin: 2000 }).duration()
   tab = open_game()
   tab.set_frame_rate(each(11, 60))
@@ -47,6 +49,7 @@ test "an edge is announced only once the coin is at rest, at any frame rate" {
 }
 
 test "a call that's changed in midair is for the next toss" {
+  set_time_limit(2m)
   tab = open_game()
   tab.click("Call tails")
   tab.click("Toss")

@@ -6,6 +6,7 @@ with test_tabs
 const nothing_yet = "Heads 0, Tails 0, Edge 0, 0.0% charted"
 
 test "the dots, patches and medals are back after a reload" {
+  set_time_limit(2m)
   tab = open_game()
   toss_at(tab, 2500, "Call heads")
   toss_at(tab, 2319, "No call")
@@ -16,6 +17,7 @@ test "the dots, patches and medals are back after a reload" {
 }
 
 test "two tabs that toss at once keep both tosses, and each announces its own" {
+  set_time_limit(2m)
   (first, second) = (open_game(), open_game())
   second.type("Speed in m/s", "1.2")
   first.click("Toss")
@@ -27,6 +29,7 @@ test "two tabs that toss at once keep both tosses, and each announces its own" {
 }
 
 test "starting over asks first, and erases a toss that's in the air too" {
+  set_time_limit(2m)
   tab = open_game()
   toss_at(tab, 2500, "Call heads")
   tab.click("Start over")

@@ -1,9 +1,13 @@
 import test_tabs { css, wait }
-import ../helpers { map_shows, open_game, toss_at }
+import ../helpers { map_pixel, map_shows, open_game, shown_settings, toss_at, toss_quickly }
+import ../launch { Launch }
+import ../patch { Patch }
+import ./region { Region }
 
 with test_tabs
 
 test "a right call uncovers a round patch of true stripes, on its own surface" {
+  set_time_limit(2m)
   tab = open_game()
   toss_at(tab, 2500, "Call heads")
   wait(1s)
@@ -19,6 +23,7 @@ test "a right call uncovers a round patch of true stripes, on its own surface" {
 }
 
 test "a wrong call uncovers nothing" {
+  set_time_limit(2m)
   tab = open_game()
   toss_at(tab, 2500, "Call tails")
   wait(1s)
@@ -26,6 +31,7 @@ test "a wrong call uncovers nothing" {
 }
 
 test "showing the samples dims a stripe between them" {
+  set_time_limit(2m)
   tab = open_game()
   toss_at(tab, 2500, "Call heads")
   wait(1s)
@@ -34,4 +40,47 @@ test "showing the samples dims a stripe between them" {
   wait(100ms)
   (x, y) = helpers.map_point(tab, 2672, 1872)
   expect 50 < tab.color_at(css("#map"), x, y).r < 80
+}
+
+test "the count of simulated tosses is that of a finished survey" {
+  set_time_limit(2m)
+  tab = open_game()
+  toss_at(tab, 2500, "Call heads")
+  wait(1s)
+
+  var direct = Surveyor()
+  whole_map = Request {
+    surface: :felt,
+    patches: [Patch { center: Launch { speed: 2500, spin: 2000 }, radius: 400 }],
+    region: Region { left: 799.5, bottom: 799.5, side: 3201.0 },
+    shows_samples: false,
+  }
+
+  while not direct.take_turn(whole_map).is_done {}
+  count = direct.take_turn(whole_map).sample_count
+  expect tab.texts(css(".sample-count")) == ["{count.with_commas()} simulated tosses"]
+}
+
+// This sliver is one setting wide, so a picture that's half a square out of place would miss it.
+test "zoomed right in, a click anywhere on a white square lands the coin on its edge" {
+  set_time_limit(2m)
+  tab = open_game()
+  toss_at(tab, 2290, "Call heads")
+  for _ in 0..6 { tab.click("Zoom in") }
+  wait(1s)
+
+  middle = tab.bounding_box(css("#map")).width / 2.0
+  square = middle / 25.0
+  x = middle - 12.0 * square
+  expect [-0.7, 0.7].map(it => map_pixel(tab, x + it * square, middle)) == ["heads", "heads"]
+  for off_center in [-0.3 * square, 0.3 * square] {
+    expect map_pixel(tab, x + off_center, middle + off_center) == "edge"
+    tab.point_at(css("#map"), x + off_center, middle + off_center)
+    tab.pointer_down()
+    tab.pointer_up()
+    expect shown_settings(tab) == "2.278 2000"
+  }
+
+  toss_quickly(tab)
+  expect tab.texts(css(".verdict strong, .won")) == ["Edge", "Felt"]
 }

@@ -121,7 +121,7 @@ view MapCanvas() {
     on.pointermove={viewport.move(event)}
     on.pointerup={viewport.lift(event)}
     on.pointercancel={viewport.cancel(event)}
-    on.wheel.prevent={viewport.turn_wheel(event)}
+    on.wheel={viewport.turn_wheel(event)}
     on.keydown.left.prevent={viewport.nudge_aim(-1.0, 0.0)}
     on.keydown.right.prevent={viewport.nudge_aim(1.0, 0.0)}
     on.keydown.up.prevent={viewport.nudge_aim(0.0, 1.0)}

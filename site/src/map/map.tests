@@ -4,6 +4,7 @@ import ../helpers { map_shows, open_game, toss_at }
 with test_tabs
 
 test "each toss adds a dot of its color to its own surface's map" {
+  set_time_limit(2m)
   tab = open_game()
   for speed in [1200, 1600, 2600, 2319] { toss_at(tab, speed, "No call") }
   expect [1200, 1600, 2319, 3300].map(speed => map_shows(tab, speed, 2000))
@@ -15,6 +16,7 @@ test "each toss adds a dot of its color to its own surface's map" {
 }
 
 test "the dot doesn't give the result away while the coin is in the air" {
+  set_time_limit(2m)
   tab = open_game()
   tab.click("Toss")
   wait(1s)

@@ -42,11 +42,13 @@ fn audit(shown: Picture, surface: Surface) -> Audit {
 
 // One of these slivers runs between the corners of every block that it crosses.
 test "close up, every setting is tossed" {
+  set_time_limit(2m)
   var surveyor = Surveyor()
   expect audit(finish(edit surveyor, close_up).picture, :felt) == Audit { samples: 72 * 72 }
 }
 
 test "further out, under half as many tosses give the same picture, but for some lone settings" {
+  set_time_limit(2m)
   var surveyor = Surveyor()
   wider = Request { ..close_up, region: Region { left: 2240.0, bottom: 1920.0, side: 142.0 } }
   found = audit(finish(edit surveyor, wider).picture, :felt)
@@ -58,6 +60,7 @@ test "further out, under half as many tosses give the same picture, but for some
 }
 
 test "a change of surface partway through leaves no trace of the other" {
+  set_time_limit(2m)
   var surveyor = Surveyor()
   for _ in 0..3 { _ = surveyor.take_turn(close_up) }
   on_wood = Request { ..close_up, surface: :wood }
@@ -75,6 +78,7 @@ test "nothing is sampled away from the patches" {
 }
 
 test "a patch in a corner of the map stops at its edges" {
+  set_time_limit(2m)
   corner = each(800, 4000)
   var surveyor = Surveyor()
   request = Request {

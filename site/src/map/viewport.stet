@@ -35,6 +35,9 @@ pub fn lift(event: PointerEvent) {
 
 pub fn turn_wheel(event: PointerEvent) {
   follow(gestures.wheel(event, always_zooms: true), event.width)
+
+  // Once the whole map shows, the wheel goes back to scrolling the page.
+  if @view_zoom.scale > 1.0 { event.prevent_default() }
 }
 
 fn follow(motion: Motion, pixels: F64) {

@@ -72,3 +72,11 @@ test "a click on a dot aims at exactly that toss" {
   tab.pointer_up()
   expect shown_settings(tab) == "1.234 2000"
 }
+
+test "the wheel scrolls the page past a map that's zoomed all the way out" {
+  tab = open_game()
+  tab.resize(600, 1100)
+  top = tab.bounding_box(css("#map")).y
+  tab.scroll_by(css("#map"), 0.0, 100.0)
+  expect tab.bounding_box(css("#map")).y == top - 100.0
+}
