@@ -84,3 +84,14 @@ test "zoomed right in, a click anywhere on a white square lands the coin on its 
   toss_quickly(tab)
   expect tab.texts(css(".verdict strong, .won")) == ["Edge", "Felt"]
 }
+
+test "the map stops at the rim of a patch, though the samples go a little further" {
+  set_time_limit(2m)
+  tab = open_game()
+  toss_at(tab, 2500, "Call heads")
+  tab.type(css("input[aria-label=Speed]"), "2900")
+  for _ in 0..6 { tab.click("Zoom in") }
+  wait(1s)
+  middle = tab.bounding_box(css("#map")).width / 2.0
+  expect [-40.0, 40.0].map(it => map_pixel(tab, middle + it, middle)) == ["tails", "blank"]
+}

@@ -1,5 +1,5 @@
 import test_tabs { css, wait }
-import ../helpers { map_shows, open_game, toss_at }
+import ../helpers { map_point, map_shows, open_game, toss_at }
 
 with test_tabs
 
@@ -23,4 +23,17 @@ test "the dot doesn't give the result away while the coin is in the air" {
   expect map_shows(tab, 2400, 2000) == "blank"
   wait(2s)
   expect map_shows(tab, 2400, 2000) == "heads"
+}
+
+test "the crosshair and the ticks are where their settings are" {
+  tab = open_game()
+  tab.type(css("input[aria-label=Speed]"), "3500")
+  (x, y) = map_point(tab, 3500, 2000)
+  expect tab.color_at(css("#map"), x + 15.0, y).g > 200
+
+  map = tab.bounding_box(css("#map"))
+  speed_tick = tab.bounding_box(css(".speed-axis .tick", text: "3.5"))
+  spin_tick = tab.bounding_box(css(".spin-axis .tick", text: "2000"))
+  expect (speed_tick.x + speed_tick.width / 2.0).is_near(map.x + x, 1.0)
+  expect (spin_tick.y + spin_tick.height / 2.0).is_near(map.y + y, 1.0)
 }

@@ -80,3 +80,13 @@ test "the wheel scrolls the page past a map that's zoomed all the way out" {
   tab.scroll_by(css("#map"), 0.0, 100.0)
   expect tab.bounding_box(css("#map")).y == top - 100.0
 }
+
+test "a touch that's interrupted doesn't aim, and the next tap does" {
+  tab = open_game()
+  tab.finger_down(css("#map"), 100.0, 100.0)
+  tab.cancel_touch()
+  expect shown_settings(tab) == "2.400 2000"
+  tab.finger_down(css("#map"), 100.0, 100.0)
+  tab.finger_up()
+  expect shown_settings(tab) != "2.400 2000"
+}
