@@ -64,3 +64,34 @@ test "a saved toss that's out of range gives a fresh start" {
     expect shown_tally(tab) == tally
   }
 }
+
+// Each of these tosses was called right, and lands unlike all four of its neighbors, so it would be
+// among the first to turn over. Unlike toss.tests, this runs the physics in the browser.
+const old_attempts = [
+  `{"surface":"felt","launch":{"speed":3892,"spin":3900},"call":"heads"}`,
+  `{"surface":"wood","launch":{"speed":3921,"spin":3900},"call":"heads"}`,
+  `{"surface":"stone","launch":{"speed":3888,"spin":3900},"call":"heads"}`,
+  `{"surface":"wood","launch":{"speed":3858,"spin":2600},"call":"tails"}`,
+  `{"surface":"stone","launch":{"speed":3838,"spin":2600},"call":"tails"}`,
+  `{"surface":"felt","launch":{"speed":2917,"spin":1300},"call":"edge"}`,
+  `{"surface":"wood","launch":{"speed":2275,"spin":1300},"call":"edge"}`,
+  `{"surface":"stone","launch":{"speed":3593,"spin":1300},"call":"edge"}`,
+]
+
+test "a journal from the first version keeps its dots, patches and medals" {
+  set_time_limit(2m)
+  tab = open_game()
+  tab.store(:local, "journal", `{"attempts":[` + old_attempts.join(",") + "]}")
+  tab.reload()
+  expect tab.texts(css(".won")) == ["Felt", "Wood", "Stone"]
+  tallies = ["Felt", "Wood", "Stone"].map(surface => {
+    tab.click(css(".segmented button", text: surface))
+    shown_tally(tab)
+  })
+
+  expect tallies == [
+    "Heads 1, Tails 0, Edge 1, 31.1% charted",
+    "Heads 1, Tails 1, Edge 1, 39.6% charted",
+    "Heads 1, Tails 1, Edge 1, 30.3% charted",
+  ]
+}

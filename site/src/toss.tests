@@ -1,3 +1,4 @@
+import crc { crc32 }
 import ./coin { half_thickness, radius }
 
 // At 0.8 m/s the coin is in the air for about 0.23 s.
@@ -29,4 +30,49 @@ test "a coin that has been counted lies or stands as its result says, and stays 
   }
 
   expect seen.size == 3
+}
+
+// Only a toss's settings are saved, so a change in how it lands rewrites players' dots, patches and
+// medals. The figures below are those of the published physics. If either test fails, mend the
+// physics and not the figures.
+fn spread_of_tosses(surface: Surface, visit: fn(Toss)) {
+  for speed in 800..=4000 by 64 {
+    for spin in 800..=4000 by 64 { visit(Toss(surface, Launch { speed, spin })) }
+  }
+}
+
+test "tosses all over each map land as they did when players saved them" {
+  set_time_limit(2m)
+  expect Surface.all.map(surface => results_on(surface)) == [
+    "1295 heads, 1296 tails, 10 edge, checksum 2725880942",
+    "1335 heads, 1260 tails, 6 edge, checksum 3776594922",
+    "1343 heads, 1237 tails, 21 edge, checksum 144961358",
+  ]
+}
+
+fn results_on(surface: Surface) -> Text {
+  var faces = List<Face>()
+  spread_of_tosses(surface, toss => faces.push(toss.face))
+  counts = Face.all.map(face => "{faces.count(it => it == face)} {face.name}")
+  "{counts.join(", ")}, checksum {crc32(0, faces.map(face => u8(Int(face))))}"
+}
+
+// A change that's too small to turn any of these tosses over, even one of rounding, can still turn
+// others. Take new figures here only if slow/every_toss.stet shows that it turns none.
+test "those tosses come to rest exactly where and when they did" {
+  set_time_limit(2m)
+  expect Surface.all.map(surface => resting_checksum(surface))
+    == [2516140666, 1322841105, 4072219267]
+}
+
+fn resting_checksum(surface: Surface) -> u32 {
+  var bytes = List<u8>()
+  spread_of_tosses(surface, toss => {
+    coin = toss.at_rest()
+    for number in [coin.time, coin.center.x, coin.center.y, coin.angle] {
+      bytes.put_be64(number.bits())
+    }
+  })
+
+  crc32(0, bytes)
 }
