@@ -1,4 +1,5 @@
-import test_tabs { wait }
+import json { Json }
+import test_tabs { BrowserTab, css, wait }
 import ./helpers { open_game, shown_verdict, toss_at, toss_quickly }
 
 with test_tabs
@@ -58,4 +59,81 @@ test "a call that's changed in midair is for the next toss" {
   toss_quickly(tab)
   expect shown_verdict(tab)
     == ["Heads", "Same toss, same result. Called it! You charted 3.1% of the map."]
+}
+
+type Change = surface | slider | field | button | arrow_key | map_click | medal | call | call_key
+
+// From 2.4 m/s and 2000°/s on felt, with a call of heads, and with a dot and a medal to click.
+fn make_change(tab: BrowserTab, change: Change) {
+  match change {
+    :surface => tab.click("Wood")
+    :slider => tab.type(css("input[aria-label=Speed]"), "2319")
+    :field => {
+      tab.type("Spin in °/s", "900")
+      tab.press("enter")
+    }
+    :button => tab.click("Spin up")
+    :arrow_key => tab.press_in(css("#map"), "left")
+    :map_click => {
+      (x, y) = helpers.map_point(tab, 1200, 2000)
+      tab.point_at(css("#map"), x, y)
+      tab.pointer_down()
+      tab.pointer_up()
+    }
+    :medal => tab.click("Set up your edge on stone")
+    :call => tab.click("No call")
+    :call_key => tab.press("t")
+  }
+}
+
+table set_up_by(change: Change) -> Str {
+  :surface   => "wood 2400 2000 heads"
+  :slider    => "felt 2319 2000 heads"
+  :field     => "felt 2400 900 heads"
+  :button    => "felt 2400 2001 heads"
+  :arrow_key => "felt 2368 2000 heads"
+  :map_click => "felt 1200 2000 heads"
+  :medal     => "stone 2562 2000 heads"
+  :call      => "felt 2400 2000 uncalled"
+  :call_key  => "felt 2400 2000 tails"
+}
+
+data Stored { attempts: List<Attempt> }
+Stored is Json
+
+fn saved_tosses(tab: BrowserTab) -> List<Text> {
+  text = tab.stored(:local, "journal") else return []
+  json.decode<Stored>(text).attempts.map(it => {
+    "{it.surface.name} {it.launch.speed} {it.launch.spin} {it.call?.name else "uncalled"}"
+  })
+}
+
+test "whatever is changed in midair, the coin lands once, as it was thrown and called" {
+  set_time_limit(2m)
+  change = Change.all[each(0..Change.all.size)]
+  tab = open_game()
+  tab.click("Stone")
+  toss_at(tab, 2562, "Call heads")
+  tab.click("Felt")
+  toss_at(tab, 1200, "Call heads")
+  tab.type(css("input[aria-label=Speed]"), "2400")
+  earlier = saved_tosses(tab)
+  tab.click("Toss")
+  wait(300ms)
+  expect saved_tosses(tab) == earlier
+
+  make_change(tab, change)
+  expect tab.texts(css(".toss")) == ["Toss"] and shown_verdict(tab).is_empty()
+  wait(3s)
+  expect saved_tosses(tab) == earlier + ["felt 2400 2000 heads"]
+  toss_quickly(tab)
+  expect saved_tosses(tab) == earlier + ["felt 2400 2000 heads", set_up_by(change)]
+}
+
+test "choosing what's already chosen leaves the coin in the air" {
+  tab = open_game()
+  tab.type(css("input[aria-label=Speed]"), "4000")
+  tab.click("Toss")
+  for label in ["Felt", "Call heads", "Speed up"] { tab.click(label) }
+  expect tab.texts(css(".toss")) == ["Skip to the end"] and saved_tosses(tab).is_empty()
 }
