@@ -15,6 +15,12 @@ import ./stage/stage { Stage }
 
 claim before saving.erase() { dialog.confirm returned true }
 
+// No toss is recorded but the one that's in the air, as it was thrown and called.
+claim before saving.record(attempt) { game.phase is :tumbling(thrown, _) and attempt == thrown }
+
+// Nothing gets around those two rules.
+claim never uses Storage.set except [saving.record, saving.erase, knocks.toggle]
+
 action start_over() {
   skip if running
 

@@ -30,7 +30,7 @@ pub view Controls() {
     <button class="primary toss" on.click={game.toss_or_skip()}>
       match game.phase {
         :ready => "Toss"
-        :tumbling(_) => "Skip to the end"
+        :tumbling(_, _) => "Skip to the end"
         :landed(_) => "Toss it again"
       }
     </button>

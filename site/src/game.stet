@@ -11,7 +11,8 @@ import ./verdict { Verdict }
 // A hidden tab gets no frames, so a longer gap than this counts as this long.
 const longest_frame_ms = 100.0
 
-pub type Phase = ready | tumbling(seconds: F64) | landed(Verdict)
+// A coin in the air keeps its own settings and call, so no later choice can change what's recorded.
+pub type Phase = ready | tumbling(thrown: Attempt, seconds: F64) | landed(Verdict)
 
 pub var surface = Surface.felt
 pub var launch = Launch { speed: 2400, spin: 2000 }
@@ -20,12 +21,17 @@ pub var is_slow_motion = true
 pub var phase = Phase.ready
 
 pub live toss = Toss(@surface, @launch)
-pub live is_tumbling = @phase is :tumbling(_)
+pub live is_tumbling = @phase is :tumbling(_, _)
+
+// The stage plays the toss that will be recorded.
+tested claim if @phase is :tumbling(thrown, _) {
+  thrown.surface == @surface and thrown.launch == @launch and thrown.call == @call
+}
 
 // The moment of the toss that the stage shows.
 pub live time = match @phase {
   :ready => 0.0
-  :tumbling(seconds) => seconds
+  :tumbling(_, seconds) => seconds
   :landed(_) => replay.end_time(@toss)
 }
 
@@ -56,9 +62,15 @@ pub fn pick_up_coin() {
 }
 
 pub fn toss_or_skip() {
+  claim if old @phase is not :tumbling(_, _) {
+    @phase is :tumbling(thrown, _)
+      and thrown == Attempt { surface: old @surface, launch: old @launch, call: old @call }
+  }
+
   if @is_tumbling { return land() }
+  chosen = Attempt { surface: @surface, launch: @launch, call: @call }
   knocks.get_ready()
-  @phase = :tumbling(0.0)
+  @phase = :tumbling(chosen, 0.0)
 }
 
 task tumble {
@@ -73,7 +85,7 @@ task tumble {
       knocks.play(@surface, hardness)
     }
 
-    @phase = :tumbling(later)
+    if @phase is :tumbling(thrown, _) { @phase = :tumbling(thrown, later) }
     last_frame = now
   }
 
@@ -82,6 +94,7 @@ task tumble {
 
 // A toss counts from the moment that the coin is shown at rest.
 fn land() {
-  saving.record(Attempt { surface: @surface, launch: @launch, call: @call })
+  :tumbling(thrown, _) = @phase else panic("only a coin that's in the air can land")
+  saving.record(thrown)
   @phase = :landed(verdict.of_latest(saving.journal))
 }
