@@ -25,3 +25,32 @@ test "a coin that's balanced on a corner isn't an edge" {
   expect teetering.low_corners().count(corner => teetering.touches_at(corner)) == 1
   expect teetering.resting_face() is none
 }
+
+test "a coin that's sunk into the table at a slant has no result" {
+  expect Coin { center: vec2(0.0, 0.005), angle: each(0.6, 1.1, 2.5) }.resting_face() is none
+}
+
+test "a still coin that's set down at any angle counts only when it's flat or upright" {
+  for degrees in -7200..=360 {
+    angle = F64(degrees).to_radians()
+    height = 0.025 * angle.sin().abs() + 0.004 * angle.cos().abs()
+    expected: Face? = match degrees.floor_mod(360) {
+      0 => :heads
+      180 => :tails
+      90 | 270 => :edge
+      else => none
+    }
+
+    expect Coin { center: vec2(0.0, height), angle }.resting_face() == expected
+  }
+}
+
+// The claims about the coin's shape take this for granted. No toss turns through 100 radians.
+test "an angle's sine and cosine are on the unit circle" {
+  for thousandths in -100_000..=100_000 {
+    angle = F64(thousandths) / 1000.0
+    (sine, cosine) = (angle.sin(), angle.cos())
+    expect sine.abs() <= 1.0 and cosine.abs() <= 1.0
+    expect (sine * sine + cosine * cosine - 1.0).abs() <= 1e-12
+  }
+}
