@@ -7,7 +7,7 @@ pub const block_side = 32
 
 // The speed and spin are those of the lower left corner.
 pub data Cell { speed: Setting, spin: Setting, side: Int }
-  where 1 <= side <= block_side
+  where side is 1 | 2 | 4 | 8 | 16 | 32
     and speed + side <= highest_setting
     and spin + side <= highest_setting
 
@@ -21,6 +21,39 @@ pub fn Cell.center(self) -> Launch { @point(@side / 2, @side / 2) }
 pub fn Cell.midpoints(self) -> [Launch; 4] {
   half = @side / 2
   [@point(half, 0), @point(0, half), @point(@side, half), @point(half, @side)]
+}
+
+// The points that are a quarter and three quarters of the way along each side.
+pub fn Cell.quarter_points(self) -> [Launch; 8] {
+  (near, far) = (@side / 4, @side - @side / 4)
+  [
+    @point(near, 0), @point(far, 0), @point(0, near), @point(0, far),
+    @point(@side, near), @point(@side, far), @point(near, @side), @point(far, @side),
+  ]
+}
+
+// Whether a launch is on the outline, a whole number of quarter sides from a corner.
+pub spec fn Cell.is_marked_at(self, launch: Launch) -> Bool {
+  (across, up) = (launch.speed - @speed, launch.spin - @spin)
+  ((across == 0 or across == @side) and is_whole_quarters(up, @side))
+    or ((up == 0 or up == @side) and is_whole_quarters(across, @side))
+}
+
+spec fn is_whole_quarters(length: Int, side: Int) -> Bool {
+  length == 0
+    or 4 * length == side
+    or 2 * length == side
+    or 4 * length == 3 * side
+    or length == side
+}
+
+pub proof fn lists_every_mark(cell: Cell) {
+  claim every launch: Launch {
+    cell.is_marked_at(launch)
+      == (cell.corners().has(launch)
+        or cell.midpoints().has(launch)
+        or cell.quarter_points().has(launch))
+  }
 }
 
 fn Cell.point(self, across: Int, up: Int) -> Launch {

@@ -18,3 +18,13 @@ test "the ticks and the samples get closer as the view zooms in" {
   expect top_left.spin_ticks() == [3400, 3600, 3800, 4000]
   expect whole.spacing() == 8 and top_left.spacing() == 2
 }
+
+// The survey looks for disagreement at each quarter of a cell's side, so it would miss a finer
+// pixel.
+test "at any zoom, the base grid is at most four pixels wide, and at full zoom it's every setting" {
+  for hundredths in 100..=6400 {
+    region = Region.shown_by(Zoom(scale: F64(hundredths) / 100.0, x: 0.5, y: 0.5))
+    expect region.spacing() <= region.grid() <= min(4 * region.spacing(), 32)
+    if hundredths == 6400 { expect region.grid() == 1 }
+  }
+}

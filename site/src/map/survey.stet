@@ -2,7 +2,7 @@
 import ../coin { Face }
 import ../launch { Launch, Surface, highest_setting, lowest_setting }
 import ../toss { outcome }
-import ./cell { Cell }
+import ./cell { Cell, lists_every_mark }
 
 const settings_each_way = highest_setting - lowest_setting + 1
 
@@ -33,6 +33,7 @@ pub fn Survey.sample_count(self) -> Int { @samples.size }
 pub fn Survey.face_at(self, launch: Launch) -> Face? {
   // A sample never misleads a player who goes on to make that toss.
   claim if result is some(face) { face == outcome(@surface, launch) }
+  claim (result is not none) == @has_sampled(launch)
 
   @samples.get(key_of(launch))
 }
@@ -53,8 +54,7 @@ pub fn Survey.examine(edit self, cell: Cell, grid: Int) {
   }
 
   // Where the neighbors agree, nothing but the grid is sampled.
-  claim if cell.side <= grid
-      and not lands_differently(@surface, cell.corners() + cell.midpoints()) {
+  claim if cell.side <= grid and @agrees_around(cell) {
     every launch: Launch {
       @has_sampled(launch) == (old @has_sampled(launch) or cell.corners().has(launch))
     }
@@ -73,10 +73,23 @@ spec fn lands_differently(surface: Surface, launches: [Launch]) -> Bool {
   }
 }
 
+// Whether the samples that have been taken around a cell all land as its first corner does.
+spec fn Survey.agrees_around(self, cell: Cell) -> Bool {
+  every launch: Launch {
+    if cell.is_marked_at(launch) and @has_sampled(launch) {
+      @face_at(launch) == @face_at(cell.corners()[0])
+    }
+  }
+}
+
 fn Survey.sample(edit self, launches: [Launch]) {
   claim @surface == old @surface
   claim every launch: Launch {
     @has_sampled(launch) == (old @has_sampled(launch) or launches.has(launch))
+  }
+
+  claim every launch: Launch {
+    if old @has_sampled(launch) { @face_at(launch) == old @face_at(launch) }
   }
 
   for launch in launches {
@@ -88,15 +101,23 @@ pub fn Survey.needs_splitting(self, cell: Cell, grid: Int) -> Bool {
   cell.side > grid or @is_disputed(cell)
 }
 
-// A side's midpoint has been sampled if the cell next door was split. Counting those lets the
-// survey follow a sliver that slips between a cell's corners.
+// A side's midpoint has been sampled if the cell next door was split, and a quarter point if that
+// was split again, which is as fine as a view goes. Counting those lets the survey follow a sliver
+// that slips between a cell's corners.
 fn Survey.is_disputed(self, cell: Cell) -> Bool {
+  claim result == (@has_sampled(cell.corners()[0]) and not @agrees_around(cell))
+
+  proof lists_every_mark(cell)
   corners = cell.corners()
   face = @face_at(corners[0]) else return false
-  @has_other_than(face, corners) or @has_other_than(face, cell.midpoints())
+  @has_other_than(face, corners)
+    or @has_other_than(face, cell.midpoints())
+    or (cell.side >= 4 and @has_other_than(face, cell.quarter_points()))
 }
 
 fn Survey.has_other_than(self, face: Face, launches: [Launch]) -> Bool {
+  claim result == any launch in launches { @has_sampled(launch) and @face_at(launch) != some(face) }
+
   launches.any(launch => @face_at(launch) is some(other) and other != face)
 }
 

@@ -1,3 +1,4 @@
+import extra/zoomable/zoom { Zoom }
 import ../colors
 import ../launch { Launch }
 import ../toss { outcome }
@@ -89,4 +90,44 @@ test "a patch in a corner of the map stops at its edges" {
 
   found = audit(finish(edit surveyor, request).picture, :felt)
   expect found.samples + found.filled == 21 * 21 and found.wrong_samples == 0
+}
+
+data Borders { sampled: Int = 0, guessed: Int = 0 }
+
+// Counts the pairs of neighboring pixels whose colors differ, by whether both are samples.
+fn borders_in(shown: Picture) -> Borders {
+  var found = Borders {}
+  for row in 0..shown.side - 1 {
+    for column in 0..shown.side - 1 {
+      here = (row * shown.side + column) * 4
+      for neighbor in [here + 4, here + shown.side * 4] {
+        opacity = min(shown.pixels[here + 3], shown.pixels[neighbor + 3])
+        if opacity == 0 or shown.pixels[here] == shown.pixels[neighbor] { continue }
+        if opacity == 255 { found.sampled += 1 } else { found.guessed += 1 }
+      }
+    }
+  }
+
+  found
+}
+
+// A patch that's a fifth as wide as the view, around a point that's near a border on each surface.
+fn view_at(scale: F64, surface: Surface) -> Request {
+  radius = (320.0 / scale).to_int_clamped()
+  Request {
+    surface,
+    patches: [Patch { center: Launch { speed: 2320, spin: 2000 }, radius }],
+    region: Region.shown_by(Zoom(scale: scale, x: 0.475, y: 0.625)),
+    shows_samples: true,
+  }
+}
+
+test "on each surface and at each zoom, the color changes only between two true samples" {
+  set_time_limit(2m)
+  surface = each(Surface.felt, Surface.wood, Surface.stone)
+  var surveyor = Surveyor()
+  shown = finish(edit surveyor, view_at(each(1.0, 2.0, 4.0, 8.0, 16.0), surface)).picture
+  borders = borders_in(shown)
+  expect borders.guessed == 0 and borders.sampled > 0
+  expect audit(shown, surface).wrong_samples == 0
 }
