@@ -3,13 +3,21 @@
 import ../launch { Launch, Setting, highest_setting, lowest_setting }
 import ../patch { Patch }
 
+part proofs/cell
+
 pub const block_side = 32
 
 // The speed and spin are those of the lower left corner.
 pub data Cell { speed: Setting, spin: Setting, side: Int }
   where side is 1 | 2 | 4 | 8 | 16 | 32
+    and speed % side == 0
+    and spin % side == 0
     and speed + side <= highest_setting
     and spin + side <= highest_setting
+
+pub spec fn Cell.holds(self, launch: Launch) -> Bool {
+  @speed <= launch.speed <= @speed + @side and @spin <= launch.spin <= @spin + @side
+}
 
 pub fn Cell.corners(self) -> [Launch; 4] {
   [@point(0, 0), @point(@side, 0), @point(0, @side), @point(@side, @side)]
@@ -47,15 +55,6 @@ spec fn is_whole_quarters(length: Int, side: Int) -> Bool {
     or length == side
 }
 
-pub proof fn lists_every_mark(cell: Cell) {
-  claim every launch: Launch {
-    cell.is_marked_at(launch)
-      == (cell.corners().has(launch)
-        or cell.midpoints().has(launch)
-        or cell.quarter_points().has(launch))
-  }
-}
-
 fn Cell.point(self, across: Int, up: Int) -> Launch {
   Launch { speed: @speed + across, spin: @spin + up }
 }
@@ -63,6 +62,16 @@ fn Cell.point(self, across: Int, up: Int) -> Launch {
 // These are in the same order as the corners that they touch.
 pub fn Cell.quarters(self) -> [Cell; 4] {
   require @side > 1
+  claim every quarter in result { quarter.side * 2 == @side }
+  claim every launch: Launch {
+    @holds(launch) == any quarter in result { quarter.holds(launch) }
+  }
+
+  claim every quarter in result {
+    every corner in quarter.corners() {
+      @corners().has(corner) or @midpoints().has(corner) or corner == @center()
+    }
+  }
 
   side = @side / 2
   [
@@ -75,15 +84,43 @@ pub fn Cell.quarters(self) -> [Cell; 4] {
 
 // The blocks that any of these patches reaches into.
 pub fn blocks_under(patches: [Patch]) -> List<Cell> {
+  claim every block: Cell { result.has(block) == block.is_block_under(patches) }
+
   var blocks = List<Cell>()
-  for speed in lowest_setting..highest_setting by block_side {
-    for spin in lowest_setting..highest_setting by block_side {
+  for column in lowest_setting / block_side..highest_setting / block_side {
+    invariant every block: Cell {
+      blocks.has(block) == (block.is_block_under(patches) and block.speed < column * block_side)
+    }
+
+    speed = column * block_side
+    for row in lowest_setting / block_side..highest_setting / block_side {
+      invariant every block: Cell {
+        blocks.has(block)
+          == (block.is_block_under(patches)
+            and (block.speed < speed or (block.speed == speed and block.spin < row * block_side)))
+      }
+
+      spin = row * block_side
       block = Cell { speed, spin, side: block_side }
       if patches.any(patch => patch.covers(block.nearest_to(patch.center))) { blocks.push(block) }
     }
   }
 
   blocks
+}
+
+pub spec fn Cell.is_block_under(self, patches: [Patch]) -> Bool {
+  @side == block_side and any patch in patches { patch.covers(@nearest_to(patch.center)) }
+}
+
+pub spec fn block_around(launch: Launch) -> Cell {
+  claim result.side == block_side and result.holds(launch)
+
+  Cell {
+    speed: min(launch.speed, highest_setting - 1) / block_side * block_side,
+    spin: min(launch.spin, highest_setting - 1) / block_side * block_side,
+    side: block_side,
+  }
 }
 
 fn Cell.nearest_to(self, launch: Launch) -> Launch {

@@ -53,14 +53,34 @@ pub fn Region.spacing(self) -> Int { @gap_for(most_samples_across) }
 pub fn Region.grid(self) -> Int { @gap_for(most_grid_lines) }
 
 fn Region.gap_for(self, most_across: F64) -> Int {
+  claim result >= 1
+  claim if @side <= most_across { result == 1 }
+
   var gap = 1
-  while @side / F64(gap) > most_across { gap *= 2 }
+  while @side / F64(gap) > most_across {
+    invariant gap >= 1 and (gap == 1 or @side > most_across)
+
+    prove if gap == 1 { identical(F64(gap), 1.0) }
+    prove if @side / 1.0 > most_across { @side > most_across }
+    gap *= 2
+  }
+
   gap
 }
 
+pub spec fn Region.shows(self, launch: Launch) -> Bool {
+  @left <= F64(launch.speed) <= @left + @side and @bottom <= F64(launch.spin) <= @bottom + @side
+}
+
 pub fn Region.overlaps(self, cell: Cell) -> Bool {
-  @left - F64(cell.side) <= F64(cell.speed) <= @left + @side
-    and @bottom - F64(cell.side) <= F64(cell.spin) <= @bottom + @side
+  claim every launch: Launch {
+    if cell.holds(launch) and @shows(launch) { result }
+  }
+
+  @left <= F64(cell.speed + cell.side)
+    and F64(cell.speed) <= @left + @side
+    and @bottom <= F64(cell.spin + cell.side)
+    and F64(cell.spin) <= @bottom + @side
 }
 
 pub fn Region.speed_ticks(self) -> List<Int> { round_numbers(@left, @side) }

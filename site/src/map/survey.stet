@@ -2,7 +2,9 @@
 import ../coin { Face }
 import ../launch { Launch, Surface, highest_setting, lowest_setting }
 import ../toss { outcome }
-import ./cell { Cell, lists_every_mark }
+import ./cell { Cell, block_side, center_is_its_own, lists_every_mark }
+
+part proofs/survey
 
 const settings_each_way = highest_setting - lowest_setting + 1
 
@@ -25,6 +27,12 @@ fn launch_of(key: Key) -> Launch {
 pub type Survey { pub readonly surface: Surface, samples: Map<Key, Face> }
   // Every sample comes from a full toss.
   claim every key, face in @samples { face == outcome(@surface, launch_of(key)) }
+  // No cell is ever half split, so a sample at its center shows that it has been.
+  claim every cell: Cell {
+    if cell.side > 1 and @samples.has(key_of(cell.center())) {
+      every point in cell.midpoints() { @samples.has(key_of(point)) }
+    }
+  }
 
 pub fn Survey.new(surface: Surface) -> Survey { Survey { surface, samples: Map() } }
 
@@ -47,7 +55,12 @@ pub fn Survey.for_each_sample(self, visit: fn(Launch, Face)) {
 // Samples a cell's corners. It's split by five more samples if those around it disagree, or if it's
 // wider than `grid`, which is how closely everything is to be sampled.
 pub fn Survey.examine(edit self, cell: Cell, grid: Int) {
+  proved require @can_examine(cell)
   claim @surface == old @surface
+  claim every launch: Launch {
+    if old @has_sampled(launch) { @has_sampled(launch) }
+  }
+
   claim every corner in cell.corners() { @has_sampled(corner) }
   claim if lands_differently(@surface, cell.corners()) {
     @has_sampled(cell.center()) and every point in cell.midpoints() { @has_sampled(point) }
@@ -60,11 +73,51 @@ pub fn Survey.examine(edit self, cell: Cell, grid: Int) {
     }
   }
 
+  prove every other: Cell {
+    if other.side > 1 {
+      (other.center() != cell.center() or other == cell)
+        and not cell.midpoints().has(other.center())
+        and (cell.side != block_side or not cell.corners().has(other.center()))
+    }
+  } by {
+    center_is_its_own(other, cell)
+  }
+
   @sample(cell.corners())
   if @needs_splitting(cell, grid) {
     @sample(cell.midpoints())
     @sample([cell.center()])
   }
+}
+
+pub spec fn Survey.has_corners_of(self, cell: Cell) -> Bool {
+  every corner in cell.corners() { @has_sampled(corner) }
+}
+
+// A survey goes from coarse to fine, so a cell gets its corners when the one around it is split.
+pub spec fn Survey.can_examine(self, cell: Cell) -> Bool {
+  cell.side == block_side or (cell.side > 1 and @has_corners_of(cell))
+}
+
+// A square needs no more samples if it has its corners, and either is as fine as the view goes, or
+// is no wider than the grid and has no disagreement around it.
+pub spec fn Survey.has_finished(self, square: Cell, grid: Int, spacing: Int) -> Bool {
+  @has_corners_of(square)
+    and (square.side <= spacing or (square.side <= grid and @agrees_around(square)))
+}
+
+pub spec fn Survey.has_finished_at(self, launch: Launch, grid: Int, spacing: Int) -> Bool {
+  any square: Cell {
+    square.holds(launch) and @has_finished(square, grid, spacing)
+  }
+}
+
+// Whether a cell is tiled with such squares.
+pub spec fn Survey.has_settled(self, cell: Cell, grid: Int, spacing: Int) -> Bool {
+  decreases cell.side
+
+  @has_finished(cell, grid, spacing)
+    or (cell.side > 1 and every quarter in cell.quarters() { @has_settled(quarter, grid, spacing) })
 }
 
 spec fn lands_differently(surface: Surface, launches: [Launch]) -> Bool {
@@ -83,6 +136,12 @@ spec fn Survey.agrees_around(self, cell: Cell) -> Bool {
 }
 
 fn Survey.sample(edit self, launches: [Launch]) {
+  proved require every cell: Cell {
+    if cell.side > 1 and launches.has(cell.center()) {
+      every point in cell.midpoints() { @has_sampled(point) }
+    }
+  }
+
   claim @surface == old @surface
   claim every launch: Launch {
     @has_sampled(launch) == (old @has_sampled(launch) or launches.has(launch))
@@ -123,12 +182,37 @@ fn Survey.has_other_than(self, face: Face, launches: [Launch]) -> Bool {
 
 // The parts of these blocks that haven't been split, and are wider than `spacing`.
 pub fn Survey.unsplit_cells(self, blocks: [Cell], spacing: Int) -> List<Cell> {
+  require spacing >= 1
+  claim if every block in blocks { @has_corners_of(block) } {
+    every cell in result { @can_examine(cell) }
+  }
+
+  claim every grid: Int {
+    if every cell in result { not @needs_splitting(cell, grid) } {
+      every block in blocks {
+        if @has_corners_of(block) { @has_settled(block, grid, spacing) }
+      }
+    }
+  }
+
   var found = List<Cell>()
   for block in blocks { @collect_unsplit(block, spacing, edit found) }
   found
 }
 
 fn Survey.collect_unsplit(self, cell: Cell, spacing: Int, edit found: List<Cell>) {
+  require spacing >= 1
+  claim every part in old found { found.has(part) }
+  claim if @has_corners_of(cell) {
+    every part in found { (old found).has(part) or @can_examine(part) }
+  }
+
+  claim every grid: Int {
+    if @has_corners_of(cell) and every part in found { not @needs_splitting(part, grid) } {
+      @has_settled(cell, grid, spacing)
+    }
+  }
+
   if cell.side <= spacing { return }
   if not @has_sampled(cell.center()) { return found.push(cell) }
   for quarter in cell.quarters() { @collect_unsplit(quarter, spacing, edit found) }

@@ -1,6 +1,6 @@
 import extra/zoomable/zoom { Zoom }
 import ../colors
-import ../launch { Launch }
+import ../launch { Launch, Setting }
 import ../toss { outcome }
 
 // A close view of a border on felt, which has slivers of edge in it.
@@ -130,4 +130,48 @@ test "on each surface and at each zoom, the color changes only between two true 
   borders = borders_in(shown)
   expect borders.guessed == 0 and borders.sampled > 0
   expect audit(shown, surface).wrong_samples == 0
+}
+
+// The pixels that are in a patch and in view, but have no color.
+fn holes_in(shown: Picture, request: Request) -> Int {
+  var holes = 0
+  for i in 0..shown.side * shown.side {
+    if shown.pixels[i * 4 + 3] != 0 { continue }
+    speed = Setting.of(shown.speed + i % shown.side * shown.spacing) else continue
+    spin = Setting.of(shown.spin - i / shown.side * shown.spacing) else continue
+    is_in_view = (request.region.place(speed, spin) - 0.5).max_abs_component() <= 0.5
+    if is_in_view and request.patches.any(it => it.covers(Launch { speed, spin })) { holes += 1 }
+  }
+
+  holes
+}
+
+type Scale = Int where 1 <= it <= 64
+
+fn view_around(center: Launch, scale: Scale, surface: Surface) -> Request {
+  side = 3201.0 / F64(scale)
+  Request {
+    surface,
+    patches: [Patch { center, radius: 20 }],
+    region: Region {
+      left: F64(center.speed) - side / 3.0,
+      bottom: F64(center.spin) - side / 2.0,
+      side,
+    },
+    shows_samples: true,
+  }
+}
+
+test "a survey that was interrupted by a zoom leaves no hole or guessed border" (
+  surface: Surface,
+  center: Launch,
+  first: Scale,
+  second: Scale,
+) {
+  set_time_limit(2m)
+  var surveyor = Surveyor()
+  for _ in 0..3 { _ = surveyor.take_turn(view_around(center, first, surface)) }
+  request = view_around(center, second, surface)
+  shown = finish(edit surveyor, request).picture
+  expect holes_in(shown, request) == 0 and borders_in(shown).guessed == 0
 }
