@@ -55,6 +55,7 @@ pub fn Journal.new() -> Journal { Journal { entries: [] } }
 pub fn Journal.record(edit self, attempt: Attempt) {
   claim @entries.size == old @entries.size + 1 and @entries[@entries.size - 1].attempt == attempt
   claim every i, entry in old @entries { @entries[i] == entry }
+  claim is_scored_fairly(@entries[@entries.size - 1], old @entries)
 
   (surface, launch) = (attempt.surface, attempt.launch)
   face = outcome(surface, launch)
@@ -69,6 +70,43 @@ pub fn Journal.record(edit self, attempt: Attempt) {
   }
 
   @entries.push(entry)
+}
+
+// Saved tosses are scored again at each visit, so a change to these numbers resizes old patches.
+spec fn is_scored_fairly(entry: Entry, earlier: [Entry]) -> Bool {
+  Attempt { surface, launch, call } = entry.attempt
+  is_repeat = any it in earlier {
+    it.attempt.surface == surface and it.attempt.launch == launch
+  }
+
+  is_charted = any it in earlier {
+    it.attempt.surface == surface and it.patch is some(patch) and patch.covers(launch)
+  }
+
+  is_blind = not is_repeat and not is_charted
+  so_far = earlier.last()?.streak else 0
+  streak = if call is none {
+    so_far
+  } else if call != some(entry.face) {
+    0
+  } else if is_blind {
+    so_far + 1
+  } else {
+    so_far
+  }
+
+  radius = if entry.face == :edge {
+    1100
+  } else if is_blind {
+    min(320 + 80 * streak, 640)
+  } else {
+    320
+  }
+
+  entry.is_repeat == is_repeat
+    and entry.is_blind == is_blind
+    and entry.streak == streak
+    and (entry.patch?.radius else radius) == radius
 }
 
 fn earned_radius(entry: Entry) -> Int {
@@ -99,9 +137,22 @@ fn Journal.is_start_of(self, attempts: [Attempt]) -> Bool {
 pub fn Journal.streak(self) -> Size { @entries.last()?.streak else 0 }
 
 pub fn Journal.entries_on(self, surface: Surface) -> List<Entry> {
+  // A map has a dot for each toss on its surface, and no others.
+  claim result.size == @entries.count(entry => entry.attempt.surface == surface)
+  claim every entry: Entry {
+    result.has(entry) == (@entries.has(entry) and entry.attempt.surface == surface)
+  }
+
   @entries.filter(entry => entry.attempt.surface == surface)
 }
 
 pub fn Journal.patches(self, surface: Surface) -> List<Patch> {
+  // No part of a map is uncovered without a right call on that surface, and no such call is lost.
+  claim every patch: Patch {
+    result.has(patch) == any entry in @entries {
+      entry.attempt.surface == surface and entry.patch == some(patch)
+    }
+  }
+
   @entries.filter_map(entry => if entry.attempt.surface == surface { entry.patch } else { none })
 }

@@ -39,7 +39,11 @@ pub fn Toss.new(surface: Surface, launch: Launch) -> Toss {
   }
 }
 
-pub fn outcome(surface: Surface, launch: Launch) -> Face { Toss(surface, launch).face }
+pub fn outcome(surface: Surface, launch: Launch) -> Face {
+  claim Toss(surface, launch).at_rest().resting_face() == some(result)
+
+  Toss(surface, launch).face
+}
 
 // This is refused if a toss can reach the clock, a random number or any state.
 pub proof fn same_settings_same_result(surface: Surface, first: Launch, second: Launch) {

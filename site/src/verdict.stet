@@ -8,6 +8,7 @@ pub data Verdict { face: Face, remark: Text }
 
 pub fn of_latest(journal: Journal) -> Verdict {
   require journal.entries.size > 0
+  claim result.face == journal.entries[journal.entries.size - 1].face
 
   entry = journal.entries[journal.entries.size - 1]
   Verdict {
