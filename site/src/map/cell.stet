@@ -7,7 +7,8 @@ part proofs/cell
 
 pub const block_side = 32
 
-// The speed and spin are those of the lower left corner.
+// The speed and spin are those of the lower left corner. Cells of one size line up, and never
+// overlap.
 pub data Cell { speed: Setting, spin: Setting, side: Int }
   where side is 1 | 2 | 4 | 8 | 16 | 32
     and speed % side == 0

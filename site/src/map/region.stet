@@ -58,9 +58,6 @@ fn Region.gap_for(self, most_across: F64) -> Int {
 
   var gap = 1
   while @side / F64(gap) > most_across {
-    invariant gap >= 1 and (gap == 1 or @side > most_across)
-
-    prove if gap == 1 { identical(F64(gap), 1.0) }
     prove if @side / 1.0 > most_across { @side > most_across }
     gap *= 2
   }

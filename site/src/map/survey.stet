@@ -2,7 +2,7 @@
 import ../coin { Face }
 import ../launch { Launch, Surface, highest_setting, lowest_setting }
 import ../toss { outcome }
-import ./cell { Cell, block_side, center_is_its_own, lists_every_mark }
+import ./cell { Cell, block_side, has_no_other_center }
 
 part proofs/survey
 
@@ -73,16 +73,7 @@ pub fn Survey.examine(edit self, cell: Cell, grid: Int) {
     }
   }
 
-  prove every other: Cell {
-    if other.side > 1 {
-      (other.center() != cell.center() or other == cell)
-        and not cell.midpoints().has(other.center())
-        and (cell.side != block_side or not cell.corners().has(other.center()))
-    }
-  } by {
-    center_is_its_own(other, cell)
-  }
-
+  proof has_no_other_center(cell)
   @sample(cell.corners())
   if @needs_splitting(cell, grid) {
     @sample(cell.midpoints())
@@ -166,7 +157,6 @@ pub fn Survey.needs_splitting(self, cell: Cell, grid: Int) -> Bool {
 fn Survey.is_disputed(self, cell: Cell) -> Bool {
   claim result == (@has_sampled(cell.corners()[0]) and not @agrees_around(cell))
 
-  proof lists_every_mark(cell)
   corners = cell.corners()
   face = @face_at(corners[0]) else return false
   @has_other_than(face, corners)
@@ -187,6 +177,7 @@ pub fn Survey.unsplit_cells(self, blocks: [Cell], spacing: Int) -> List<Cell> {
     every cell in result { @can_examine(cell) }
   }
 
+  // None is left out, so once none of them needs splitting, the blocks have settled.
   claim every grid: Int {
     if every cell in result { not @needs_splitting(cell, grid) } {
       every block in blocks {

@@ -1,20 +1,15 @@
 part of cell
 
-pub proof fn lists_every_mark(cell: Cell) {
-  claim every launch: Launch {
-    cell.is_marked_at(launch)
-      == (cell.corners().has(launch)
-        or cell.midpoints().has(launch)
-        or cell.quarter_points().has(launch))
-  }
-}
-
 // Only splitting a cell can put a new sample at its center.
-pub proof fn center_is_its_own(cell: Cell, other: Cell) {
+pub proof fn has_no_other_center(cell: Cell) {
   require cell.side > 1
-  claim if other.side > 1 and other.center() == cell.center() { other == cell }
-  claim if other.side > 1 { not other.midpoints().has(cell.center()) }
-  claim if other.side == block_side { not other.corners().has(cell.center()) }
+  claim every other: Cell {
+    if other.side > 1 {
+      (other.center() != cell.center() or other == cell)
+        and not cell.midpoints().has(other.center())
+        and (cell.side != block_side or not cell.corners().has(other.center()))
+    }
+  }
 }
 
 // A patch that reaches any setting in a block reaches the one that's nearest to its center.
