@@ -1,5 +1,6 @@
 import test_tabs { css, wait }
 import ./helpers { map_shows, open_game, shown_tally, shown_verdict, toss_at }
+import ./launch { Launch, Surface }
 
 with test_tabs
 
@@ -65,8 +66,7 @@ test "a saved toss that's out of range gives a fresh start" {
   }
 }
 
-// Each of these tosses was called right, and lands unlike all four of its neighbors, so it would be
-// among the first to turn over. Unlike toss.tests, this runs the physics in the browser.
+// Each of these tosses was called right, and lands unlike all four of its neighbors.
 const old_attempts = [
   `{"surface":"felt","launch":{"speed":3892,"spin":3900},"call":"heads"}`,
   `{"surface":"wood","launch":{"speed":3921,"spin":3900},"call":"heads"}`,
@@ -94,4 +94,27 @@ test "a journal from the first version keeps its dots, patches and medals" {
     "Heads 1, Tails 1, Edge 1, 39.6% charted",
     "Heads 1, Tails 1, Edge 1, 30.3% charted",
   ]
+}
+
+// These are the tosses and the counts that toss.tests has for native code.
+test "in the browser too, saved tosses all over each map land as they always have" {
+  set_time_limit(2m)
+  (surface, tally) = each(
+    (Surface.felt, "Heads 1295, Tails 1296, Edge 10, 0.0% charted"),
+    (Surface.wood, "Heads 1335, Tails 1260, Edge 6, 0.0% charted"),
+    (Surface.stone, "Heads 1343, Tails 1237, Edge 21, 0.0% charted"),
+  )
+
+  var attempts = List<Attempt>()
+  for speed in 800..=4000 by 64 {
+    for spin in 800..=4000 by 64 {
+      attempts.push(Attempt { surface, launch: Launch { speed, spin }, call: none })
+    }
+  }
+
+  tab = open_game()
+  tab.store(:local, "journal", json.encode(Saved { attempts }))
+  tab.reload()
+  tab.click(css(".segmented button", text: surface.title))
+  expect shown_tally(tab) == tally
 }

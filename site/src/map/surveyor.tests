@@ -175,3 +175,11 @@ test "a survey that was interrupted by a zoom leaves no hole or guessed border" 
   shown = finish(edit surveyor, request).picture
   expect holes_in(shown, request) == 0 and borders_in(shown).guessed == 0
 }
+
+test "after zooming out, a close view's samples aren't painted on the pixels beside them" {
+  set_time_limit(2m)
+  var surveyor = Surveyor()
+  _ = finish(edit surveyor, view_at(16.0, :stone))
+  found = audit(finish(edit surveyor, view_at(1.0, :stone)).picture, :stone)
+  expect found.samples > 0 and found.wrong_samples == 0
+}
