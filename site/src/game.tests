@@ -137,3 +137,16 @@ test "choosing what's already chosen leaves the coin in the air" {
   for label in ["Felt", "Call heads", "Speed up"] { tab.click(label) }
   expect tab.texts(css(".toss")) == ["Skip to the end"] and saved_tosses(tab).is_empty()
 }
+
+test "a reload in midair doesn't take back a wrong call" {
+  set_time_limit(2m)
+  tab = open_game()
+  toss_at(tab, 2500, "Call heads")
+  tab.type(css("input[aria-label=Speed]"), "1200")
+  tab.click("Toss")
+  wait(500ms)
+  expect tab.texts(css(".badge"))[0] == "1/3"
+  tab.reload()
+  expect helpers.shown_tally(tab) == "Heads 1, Tails 1, Edge 0, 4.9% charted"
+  expect tab.texts(css(".badge"))[0] == "0/3"
+}
