@@ -150,3 +150,41 @@ test "a reload in midair doesn't take back a wrong call" {
   expect helpers.shown_tally(tab) == "Heads 1, Tails 1, Edge 0, 4.9% charted"
   expect tab.texts(css(".badge"))[0] == "0/3"
 }
+
+type Exit = reload | other_address | close | hide
+
+// Leaves the page, and returns the tab in which the player comes back to it.
+fn leave(tab: BrowserTab, exit: Exit) -> BrowserTab {
+  match exit {
+    :reload => tab.reload()
+    :other_address => tab.visit("/?again")
+    :close => {
+      tab.close()
+      return open_game()
+    }
+    // A phone may kill a hidden tab without warning, so this one is never shown again.
+    :hide => {
+      tab.hide()
+      return open_game()
+    }
+  }
+
+  tab
+}
+
+test "however and whenever the player leaves, what was thrown is saved once, and nothing else" {
+  set_time_limit(2m)
+  exit = Exit.all[each(0..Exit.all.size)]
+  tab = open_game()
+  tab.click("Slow motion")
+  var thrown = List<Text>()
+  if each(true, false) {
+    tab.click("Toss")
+    thrown.push("felt 2400 2000 heads")
+
+    // The coin is on the thumb, in the air, or at rest.
+    wait(each(0s, 400ms, 1500ms))
+  }
+
+  expect saved_tosses(leave(tab, exit)) == thrown
+}
