@@ -1,4 +1,5 @@
 // The state of play: what the player has chosen, and how far the toss has got.
+import browser
 import ./coin { Face }
 import ./journal { Attempt }
 import ./knocks
@@ -90,6 +91,12 @@ task tumble {
   }
 
   land()
+}
+
+// A hidden tab may be closed or killed before its next frame, and the toss would be lost with it.
+task land_on_leaving {
+  document.on_visibilitychange(_ => if document.hidden and @is_tumbling { land() })
+  window.on_pagehide(_ => if @is_tumbling { land() })
 }
 
 // A toss counts from the moment that the coin is shown at rest.
