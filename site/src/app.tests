@@ -14,6 +14,15 @@ test "a toss can be called and made from the keyboard" {
   expect not tab.is_disabled("Zoom out")
 }
 
+test "holding F down makes one toss, and doesn't skip it" {
+  tab = open_game()
+  tab.key_down("f")
+  for _ in 0..9 { tab.key_repeat("f") }
+  tab.key_up("f")
+  expect shown_tally(tab) == "Heads 0, Tails 0, Edge 0, 0.0% charted"
+  expect tab.texts(css(".toss")) == ["Skip to the end"]
+}
+
 test "the help opens and closes, and no key tosses the coin behind it" {
   tab = open_game()
   tab.click("How it works")
