@@ -23,6 +23,21 @@ test "holding F down makes one toss, and doesn't skip it" {
   expect tab.texts(css(".toss")) == ["Skip to the end"]
 }
 
+test "no key tosses or lands the coin by being held" {
+  set_time_limit(2m)
+  is_in_the_air = each(false, true)
+  tab = open_game()
+  for key in keyboard.commands.map(command => "{command.keys}") + ["enter", "space"] {
+    tab.focus(css(".toss"))
+    if tab.is_visible("Skip to the end") != is_in_the_air { tab.click(css(".toss")) }
+    tab.key_down(key)
+    once_pressed = tab.texts(css(".toss, .key li"))
+    for _ in 0..2 { tab.key_repeat(key) }
+    expect (key, tab.texts(css(".toss, .key li"))) == (key, once_pressed)
+    tab.key_up(key)
+  }
+}
+
 test "the help opens and closes, and no key tosses the coin behind it" {
   tab = open_game()
   tab.click("How it works")
