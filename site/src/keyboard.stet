@@ -21,7 +21,7 @@ var listener = shortcuts.Listener()
 pub fn press(event: KeyEvent) {
   order = @listener.press(event, commands) else return
   match order {
-    :toss => game.toss_or_skip()
+    :toss => if not event.repeat { game.toss_or_skip() }
     :call(face) => game.make_call(face)
     :zoom(factor) => viewport.zoom_on_aim(factor)
   }
