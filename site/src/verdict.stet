@@ -2,7 +2,7 @@
 import ./coin { Face }
 import ./goals { winning_launch }
 import ./journal { Entry, Journal }
-import ./patch { Patch, percent_charted }
+import ./patch { percent_charted }
 
 pub data Verdict { face: Face, remark: Text }
 
@@ -30,12 +30,15 @@ fn remark_on_call(entry: Entry, journal: Journal) -> Text {
     return "You called {call.name}. Call {entry.face.name} and toss it again."
   }
 
-  gain = gain_from_last(journal.patches(entry.attempt.surface))
-  if gain < 0.05 { return "Called it, but this area is already charted." }
-  streak = if entry.is_blind and entry.streak > 1 { ", {entry.streak} in a row" } else { "" }
-  "Called it{streak}! You charted {gain.to_fixed(1)}% of the map."
-}
+  patches = journal.patches(entry.attempt.surface)
+  earlier = patches[..patches.size - 1]
+  gain = percent_charted(patches) - percent_charted(earlier)
+  is_slight = gain < 0.05
+  if is_slight and earlier.any(patch => patch.covers(entry.attempt.launch)) {
+    return "Called it, but this area is already charted."
+  }
 
-fn gain_from_last(patches: [Patch]) -> F64 {
-  percent_charted(patches) - percent_charted(patches[..patches.size - 1])
+  streak = if entry.is_blind and entry.streak > 1 { ", {entry.streak} in a row" } else { "" }
+  percent = if is_slight { "under 0.1" } else { gain.to_fixed(1) }
+  "Called it{streak}! You charted {percent}% of the map."
 }
