@@ -25,6 +25,13 @@ test "a typed speed becomes the nearest one that's allowed" {
   expect shown_settings(tab) == "0.800 2000"
 }
 
+test "a spin can be typed with a comma after its thousands" {
+  tab = open_game()
+  tab.type("Spin in °/s", "2,500")
+  tab.press("enter")
+  expect shown_settings(tab) == "2.400 2500"
+}
+
 test "text that isn't a number leaves the setting as it was, and the page says so" {
   tab = open_game()
   tab.type("Spin in °/s", each("", "fast"))
