@@ -40,12 +40,12 @@ pub view Controls() {
 // One setting, with a slider for large changes, and buttons and a field for exact ones.
 view Dial(name: Str, unit: Str, steps_a_unit: F64, setting: Setting, text: Str, on.set: Setting) {
   fn enter(typed: Str) {
-    amount = typed.trim().replace(",", ".").to_float() else {
+    entered = launch.read_setting(typed, steps_a_unit) else {
       toasts.show("{name} has to be a number, so it's still {text} {unit}.", kind: :warning)
       return
     }
 
-    on.set(nearest_setting(amount * steps_a_unit))
+    on.set(entered)
   }
 
   <div class="dial">

@@ -11,6 +11,12 @@ pub fn nearest_setting(amount: F64) -> Setting {
   amount.round().to_int_clamped(lowest_setting, highest_setting)
 }
 
+// The setting that's nearest to what was typed, or none if that isn't a number.
+pub fn read_setting(typed: Str, steps_a_unit: F64) -> Setting? {
+  amount = try typed.trim().replace(",", ".").to_float()
+  nearest_setting(amount * steps_a_unit)
+}
+
 // The speed is in millimeters a second, and the spin is in degrees a second.
 pub data Launch { speed: Setting, spin: Setting }
 pub Launch is Json
