@@ -13,7 +13,14 @@ pub fn nearest_setting(amount: F64) -> Setting {
 
 // The setting that's nearest to what was typed, or none if that isn't a number.
 pub fn read_setting(typed: Str, steps_a_unit: F64) -> Setting? {
-  amount = try typed.trim().replace(",", ".").to_float()
+  number = typed.trim().replace(",", ".")
+
+  // Both 2,500 and 2.500 are 2500 steps, whether the mark is a speed's point or a spin's thousands.
+  if number.cut('.') is (first, some(rest)) and first.size == 1 and rest.size == 3 {
+    if (first + rest).parse_digits(10) is some(steps) { return nearest_setting(F64(steps)) }
+  }
+
+  amount = try number.to_float()
   nearest_setting(amount * steps_a_unit)
 }
 
