@@ -19,6 +19,13 @@ test "a click aims, to within a pixel" {
   expect tab.value("Spin in °/s").to_float() is some(spin) and spin.is_near(3200.0, 7.0)
 }
 
+test "a right click, as to save the picture, leaves the aim" {
+  tab = open_game()
+  point_to(tab, 1600, 3200)
+  tab.right_click(css("#map"))
+  expect shown_settings(tab) == "2.400 2000"
+}
+
 test "the buttons zoom in on the aim, where an arrow key moves it by one step" {
   tab = open_game()
   tab.press_in(css("#map"), "up")
