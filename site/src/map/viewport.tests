@@ -26,6 +26,24 @@ test "a right click, as to save the picture, leaves the aim" {
   expect shown_settings(tab) == "2.400 2000"
 }
 
+// Alt and an arrow key, for instance, goes back or forward a page.
+test "only the main button and the plain arrow keys aim, and the rest are left to the browser" {
+  set_time_limit(2m)
+  tab = open_game()
+  for (key, aimed) in [
+    ("left", "2.368 2000"), ("up", "2.368 2032"), ("right", "2.400 2032"), ("down", "2.400 2000"),
+  ] {
+    tab.press_in(css("#map"), key)
+    for held in ["alt", "ctrl", "meta", "shift"] {
+      tab.press("{held}+{key}")
+      expect shown_settings(tab) == aimed
+    }
+
+    tab.right_click(css("#map"))
+    expect shown_settings(tab) == aimed
+  }
+}
+
 test "the buttons zoom in on the aim, where an arrow key moves it by one step" {
   tab = open_game()
   tab.press_in(css("#map"), "up")
