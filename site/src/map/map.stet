@@ -122,10 +122,7 @@ view MapCanvas() {
     on.pointerup={viewport.lift(event)}
     on.pointercancel={viewport.cancel(event)}
     on.wheel={viewport.turn_wheel(event)}
-    on.keydown.left.prevent={viewport.nudge_aim(-1.0, 0.0)}
-    on.keydown.right.prevent={viewport.nudge_aim(1.0, 0.0)}
-    on.keydown.up.prevent={viewport.nudge_aim(0.0, 1.0)}
-    on.keydown.down.prevent={viewport.nudge_aim(0.0, -1.0)}
+    on.keydown={viewport.press_key(event)}
   ></canvas>
 }
 

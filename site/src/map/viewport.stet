@@ -13,12 +13,16 @@ pub const deepest_zoom = 64.0
 // An arrow key moves the aim by this share of the view.
 const key_step = 0.01
 
+const main_button = 0
+
 pub var view_zoom = Zoom()
 pub live region = Region.shown_by(@view_zoom)
 
 var pointers = gestures.Pointers.new()
 
-pub fn press(event: PointerEvent) { @pointers.press(event) }
+pub fn press(event: PointerEvent) {
+  if event.button == main_button { @pointers.press(event) }
+}
 
 pub fn cancel(event: PointerEvent) { @pointers.cancel(event) }
 
@@ -53,7 +57,20 @@ pub fn zoom_on_aim(factor: F64) {
     Zoom(scale: scale, x: aim.x.clamp(margin, 1.0 - margin), y: aim.y.clamp(margin, 1.0 - margin))
 }
 
-pub fn nudge_aim(across: F64, up: F64) {
+pub fn press_key(event: KeyEvent) {
+  if event.alt or event.ctrl or event.meta or event.shift { return }
+  match event.key {
+    "ArrowLeft" => nudge_aim(-1.0, 0.0)
+    "ArrowRight" => nudge_aim(1.0, 0.0)
+    "ArrowUp" => nudge_aim(0.0, 1.0)
+    "ArrowDown" => nudge_aim(0.0, -1.0)
+    else => return
+  }
+
+  event.prevent_default()
+}
+
+fn nudge_aim(across: F64, up: F64) {
   steps = max(@region.side * key_step, 1.0).round()
   game.aim(Launch {
     speed: nearest_setting(F64(game.launch.speed) + across * steps),
