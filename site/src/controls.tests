@@ -1,5 +1,5 @@
-import test_tabs { becomes_true, css, wait }
-import ./helpers { open_game, shown_settings, shown_tally, shown_verdict }
+import test_tabs { BrowserTab, becomes_true, css, wait }
+import ./helpers { open_game, saved_tosses, shown_settings, shown_tally, shown_verdict }
 
 with test_tabs
 
@@ -76,4 +76,103 @@ test "with no coin in the air, one click throws a speed that has just been typed
   wait(5s)
   expect shown_settings(tab) == "1.200 2000" and shown_verdict(tab)[0] == "Tails"
   expect shown_tally(tab) == "Heads 0, Tails 1, Edge 0, 0.0% charted"
+}
+
+type Presser = mouse | finger | space | enter
+
+fn begin_press(tab: BrowserTab, presser: Presser) {
+  match presser {
+    :mouse => {
+      tab.hover(css(".toss"))
+      tab.pointer_down()
+    }
+    :finger => tab.finger_down(css(".toss"), 100.0, 20.0)
+    :space | :enter => {
+      tab.focus(css(".toss"))
+      tab.key_down(presser.name)
+    }
+  }
+}
+
+fn end_press(tab: BrowserTab, presser: Presser) {
+  match presser {
+    :mouse => tab.pointer_up()
+    :finger => tab.finger_up()
+    :space | :enter => {
+      tab.key_repeat(presser.name)
+      tab.key_up(presser.name)
+    }
+  }
+}
+
+// The ways for a coin to come down during a press.
+type Landing = by_the_press | by_itself | by_a_call | by_the_skip_key
+
+test "no press that begins as a skip throws, however the coin lands, and the next press does" {
+  set_time_limit(2m)
+  presser = Presser.all[each(0..Presser.all.size)]
+  tab = open_game()
+  tab.click("Slow motion")
+  for earlier, landing in Landing.all {
+    begin_press(tab, presser)
+    end_press(tab, presser)
+    expect tab.is_visible("Skip to the end") and saved_tosses(tab).size == earlier
+
+    begin_press(tab, presser)
+    match landing {
+      :by_the_press => {}
+      :by_itself => expect becomes_true(2s, () => tab.is_visible("Toss it again"))
+      :by_a_call => tab.press("t")
+      // Enter has already landed it, and F would then ask for a toss.
+      :by_the_skip_key => if presser != :enter { tab.press("f") }
+    }
+
+    // Another key doesn't begin the press again.
+    tab.press("x")
+    end_press(tab, presser)
+    expect (landing, tab.is_visible("Skip to the end"), saved_tosses(tab).size)
+      == (landing, false, earlier + 1)
+  }
+}
+
+test "a setting that's typed before a click or a tap is for the next toss that's asked for" {
+  set_time_limit(2m)
+  presser = each(Presser.mouse, Presser.finger)
+  tab = open_game()
+  for (field, typed, label_after) in [
+    ("Speed in m/s", "1.2", "Skip to the end"),
+    ("Spin in °/s", "900", "Toss"),
+    ("Spin in °/s", "1000", "Skip to the end"),
+    ("Speed in m/s", "1.6", "Toss"),
+  ] {
+    tab.type(field, typed)
+    begin_press(tab, presser)
+    end_press(tab, presser)
+    expect (typed, tab.texts(css(".toss"))[0]) == (typed, label_after)
+  }
+
+  expect saved_tosses(tab) == ["felt 1200 2000 heads", "felt 1200 1000 heads"]
+  expect shown_settings(tab) == "1.600 1000"
+}
+
+test "a skip that's given up doesn't use up the next press, of any kind" {
+  set_time_limit(2m)
+  given_up = each(Presser.mouse, Presser.finger, Presser.space)
+  tab = open_game()
+  tab.click("Toss")
+  for next in Presser.all {
+    begin_press(tab, given_up)
+    match given_up {
+      :mouse => tab.point_at(css("h1"), 5.0, 5.0)
+      :finger => tab.finger_move(css(".toss"), 100.0, 90.0)
+      else => tab.focus(css("#map"))
+    }
+
+    end_press(tab, given_up)
+    expect tab.is_visible("Skip to the end")
+    tab.press("f")
+    begin_press(tab, next)
+    end_press(tab, next)
+    expect (next, tab.is_visible("Skip to the end")) == (next, true)
+  }
 }

@@ -1,6 +1,5 @@
-import json { Json }
 import test_tabs { BrowserTab, css, wait }
-import ./helpers { open_game, shown_verdict, toss_at, toss_quickly }
+import ./helpers { open_game, saved_tosses, shown_verdict, toss_at, toss_quickly }
 
 with test_tabs
 
@@ -96,16 +95,6 @@ table set_up_by(change: Change) -> Str {
   :medal     => "stone 2562 2000 heads"
   :call      => "felt 2400 2000 uncalled"
   :call_key  => "felt 2400 2000 tails"
-}
-
-data Stored { attempts: List<Attempt> }
-Stored is Json
-
-fn saved_tosses(tab: BrowserTab) -> List<Text> {
-  text = tab.stored(:local, "journal") else return []
-  json.decode<Stored>(text).attempts.map(it => {
-    "{it.surface.name} {it.launch.speed} {it.launch.spin} {it.call?.name else "uncalled"}"
-  })
 }
 
 test "whatever is changed in midair, the coin lands once, as it was thrown and called" {

@@ -1,6 +1,8 @@
 // Steps that the page tests share. At the opening spin of 2000°/s on felt, speeds of 0.8 to 1.3 and
 // 3.7 to 4 land tails, 1.4 to 1.8 and 2.4 to 2.7 land heads, and 2.317 to 2.321 land on the edge.
+import json { Json }
 import test_tabs { BrowserTab, css, open_tab }
+import ./journal { Attempt }
 
 pub fn open_game() -> BrowserTab {
   tab = open_tab("/")
@@ -48,3 +50,13 @@ pub fn map_pixel(tab: BrowserTab, x: F64, y: F64) -> Text {
 }
 
 pub fn shown_tally(tab: BrowserTab) -> Text { tab.texts(css(".key li, .charted")).join(", ") }
+
+data Stored { attempts: List<Attempt> }
+Stored is Json
+
+pub fn saved_tosses(tab: BrowserTab) -> List<Text> {
+  text = tab.stored(:local, "journal") else return []
+  json.decode<Stored>(text).attempts.map(it => {
+    "{it.surface.name} {it.launch.speed} {it.launch.spin} {it.call?.name else "uncalled"}"
+  })
+}
