@@ -1,4 +1,5 @@
 // The controls that set up a toss and throw it.
+import browser
 import icons { Icon }
 import widgets/toasts
 import ./coin { Face }
@@ -27,14 +28,54 @@ pub view Controls() {
       <SurfaceChoice/>
       <CallChoice/>
     </div>
-    <button class="primary toss" on.click={game.toss_or_skip()}>
-      match game.phase {
-        :ready => "Toss"
-        :tumbling(_, _) => "Skip to the end"
-        :landed(_) => "Toss it again"
-      }
-    </button>
+    <TossButton/>
   </div>
+}
+
+// A click comes at the end of a press, and the coin may have landed since its start. So a press
+// that begins as a skip stays one.
+view TossButton() {
+  var is_pointer_skip = false
+  var is_key_skip = false
+  var label_drawn_at = 0.0
+
+  task time_the_label {
+    restart on game.is_tumbling
+
+    await next_draw()
+    @label_drawn_at = window.performance.now()
+  }
+
+  // A landing can stall the page, which then hears late of a press that began on the old label.
+  fn said_skip_at(time_stamp: F64) -> Bool { game.is_tumbling or time_stamp < @label_drawn_at }
+
+  fn finish_press(is_by_pointer: Bool) {
+    is_skip = if is_by_pointer {
+      replace(edit @is_pointer_skip, false)
+    } else {
+      replace(edit @is_key_skip, false)
+    }
+
+    if is_skip { game.skip() } else { game.toss_or_skip() }
+  }
+
+  <button
+    class="primary toss"
+    on.pointerdown={@is_pointer_skip = said_skip_at(event.time_stamp)}
+    on.keydown={
+      if event.key is " " | "Enter" and not event.repeat {
+        @is_key_skip = said_skip_at(event.time_stamp)
+      }
+    }
+    on.blur={@is_key_skip = false}
+    on.click={finish_press(event.click_count > 0)}
+  >
+    match game.phase {
+      :ready => "Toss"
+      :tumbling(_, _) => "Skip to the end"
+      :landed(_) => "Toss it again"
+    }
+  </button>
 }
 
 // One setting, with a slider for large changes, and buttons and a field for exact ones.

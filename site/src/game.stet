@@ -58,8 +58,14 @@ pub fn toggle_slow_motion() { @is_slow_motion = not @is_slow_motion }
 
 // A toss that's under way lands first, as it was thrown and called, so a call can't be taken back.
 pub fn pick_up_coin() {
-  if @is_tumbling { land() }
+  skip()
   @phase = :ready
+}
+
+pub fn skip() {
+  claim @phase is not :tumbling(_, _)
+
+  if @is_tumbling { land() }
 }
 
 pub fn toss_or_skip() {
