@@ -1,4 +1,4 @@
-import test_tabs { css, wait }
+import test_tabs { BrowserTab, css, wait }
 import ./helpers { map_shows, open_game, shown_tally, shown_verdict, toss_at }
 import ./launch { Launch, Surface }
 
@@ -63,6 +63,63 @@ test "a saved toss that's out of range gives a fresh start" {
     tab.store(:local, "journal", text.replace("SPEED", "{speed}"))
     tab.reload()
     expect shown_tally(tab) == tally
+  }
+}
+
+fn save_of(entries: [Str]) -> Text { `{"attempts":[` + entries.join(",") + "]}" }
+
+fn open_save(text: Str) -> BrowserTab {
+  tab = open_game()
+  tab.store(:local, "journal", text)
+  tab.reload()
+  tab
+}
+
+fn shown_notice(tab: BrowserTab) -> Text { tab.texts(css(".save-notice")).join("") }
+
+fn stored_texts(tab: BrowserTab) -> List<Text> {
+  tab.stored_keys(:local).filter_map(key => tab.stored(:local, key))
+}
+
+const heads_on_felt = `{"surface":"felt","launch":{"speed":2400,"spin":2000},"call":"heads"}`
+const edge_on_stone = `{"surface":"stone","launch":{"speed":3200,"spin":3000},"call":"edge"}`
+const too_slow = `{"surface":"felt","launch":{"speed":9,"spin":2000},"call":"tails"}`
+const one_toss_lost = "1 toss couldn't be read from your save, and won't count."
+const whole_save_lost = "Your save couldn't be read, so this is a fresh start."
+
+test "one damaged toss is reported until the next toss, and the others count" {
+  set_time_limit(2m)
+  damaged: Text = each(too_slow, heads_on_felt.replace("felt", "glass"), "7")
+  tab = open_save(save_of([heads_on_felt, damaged, edge_on_stone]))
+  for _ in 0..2 {
+    expect shown_tally(tab) == "Heads 1, Tails 0, Edge 0, 4.9% charted"
+    expect tab.texts(css(".won")) == ["Stone"] and tab.texts(css(".badge"))[0] == "2/3"
+    expect shown_notice(tab) == one_toss_lost
+    tab.reload()
+  }
+
+  toss_at(tab, 1200, "Call tails")
+  expect shown_notice(tab) == ""
+  tab.reload()
+  expect shown_notice(tab) == ""
+  expect tab.texts(css(".key li, .won")) == ["Heads 1", "Tails 1", "Edge 0", "Stone"]
+  expect tab.texts(css(".met strong")).has("Call three in a row")
+}
+
+test "a save that isn't a list of tosses is reported, and starting over erases it" {
+  set_time_limit(2m)
+  tab = open_save("oops")
+  expect shown_tally(tab) == nothing_yet and shown_notice(tab) == whole_save_lost
+  tab.click("Start over")
+  tab.click("Cancel")
+  expect stored_texts(tab) == ["oops"] and shown_notice(tab) == whole_save_lost
+
+  tab.click("Start over")
+  tab.click("Erase")
+  for _ in 0..2 {
+    expect not stored_texts(tab).any(text => text.contains("oops"))
+    expect shown_notice(tab) == "" and tab.is_disabled("Start over")
+    tab.reload()
   }
 }
 
