@@ -1,5 +1,6 @@
+import random
 import test_tabs { BrowserTab, css, wait }
-import ./helpers { map_shows, open_game, shown_tally, shown_verdict, toss_at }
+import ./helpers { map_shows, open_game, saved_tosses, shown_tally, shown_verdict, toss_at }
 import ./launch { Launch, Surface }
 
 with test_tabs
@@ -66,7 +67,7 @@ test "a saved toss that's out of range gives a fresh start" {
   }
 }
 
-fn save_of(entries: [Str]) -> Text { `{"attempts":[` + entries.join(",") + "]}" }
+fn save_of(entries: [Text]) -> Text { `{"attempts":[` + entries.join(",") + "]}" }
 
 fn open_save(text: Str) -> BrowserTab {
   tab = open_game()
@@ -151,6 +152,119 @@ test "a journal from the first version keeps its dots, patches and medals" {
     "Heads 1, Tails 1, Edge 1, 39.6% charted",
     "Heads 1, Tails 1, Edge 1, 30.3% charted",
   ]
+}
+
+// Most of these would leave a dot on stone if they were guessed at, rounded or brought into range.
+fn damaged_entries() -> List<Text> {
+  var entries: List<Text> = ["7", "null", "[]", `{}`, `"stone"`, "[{edge_on_stone}]"]
+  for (sound, damaged) in [
+    ("3200", "799"), ("3200", "4001"), ("3000", "799"), ("3000", "4001"), ("3200", "-3200"),
+    ("3200", "3200.4"), ("3200", "1e999"), ("3200", "18446744073709554816"), ("3200", `"3200"`),
+    ("3200", "null"), ("3200", `2400,"speed":3200`), (`,"spin":3000`, ""), ("stone", "Stone"),
+    (`"stone"`, "2"), (`"surface":"stone",`, ""), ("launch", "lunch"), ("edge", "rim"),
+    (`"edge"`, "false"), ("call", "cell"),
+  ] {
+    entries.push(edge_on_stone.replace(sound, damaged))
+  }
+
+  entries
+}
+
+fn shown_progress(tab: BrowserTab) -> List<Text> {
+  tab.texts(css(".met strong, .badge, .won")) + Surface.all.map(surface => {
+    tab.click(css(".segmented button", text: surface.title))
+    shown_tally(tab)
+  })
+}
+
+test "whatever is damaged and wherever it is, the game goes as if those tosses were never made" {
+  set_time_limit(2m)
+  var rng = random.new(each(1, 2, 3))
+  var entries: List<Text> = [heads_on_felt, heads_on_felt.replace("heads", "tails")]
+  for attempt in old_attempts[..6] { entries.push(attempt) }
+  rng.shuffle(edit entries)
+  tab = open_save(save_of(entries))
+  expect shown_notice(tab) == ""
+  progress = shown_progress(tab)
+  toss_at(tab, 1200, "No call")
+  tosses = saved_tosses(tab)
+
+  for entry in damaged_entries() { entries.insert(rng.below(entries.size + 1), entry) }
+  tab.store(:local, "journal", save_of(entries))
+  tab.reload()
+  expect shown_progress(tab) == progress
+  expect shown_notice(tab) == "25 tosses couldn't be read from your save, and won't count."
+  toss_at(tab, 1200, "No call")
+  expect saved_tosses(tab) == tosses and tosses.size == 9
+  expect tab.stored(:local, "journal.unread") == save_of(entries)
+}
+
+test "every damaged save is kept through later tosses, until the player starts over" {
+  set_time_limit(2m)
+  cut_short = save_of([heads_on_felt]).replace("]", "")
+  saves = ["oops", "", "7", `{}`, `{"attempts":null}`, `{"attempts":7}`, cut_short[..]]
+  tab = open_game()
+  tab.click("Sound")
+  expect shown_notice(tab) == "" and tab.is_disabled("Start over")
+  for text in saves {
+    tab.store(:local, "journal", text)
+    expect (text, shown_notice(tab)) == (text, whole_save_lost)
+    expect shown_tally(tab) == nothing_yet
+    toss_at(tab, 1200, "No call")
+    expect saved_tosses(tab) == ["felt 1200 2000 uncalled"]
+  }
+
+  expect saves.all(text => stored_texts(tab).has(text))
+  tab.click("Start over")
+  tab.click("Erase")
+  expect stored_texts(tab) == [save_of([]), "false"]
+}
+
+test "starting over is available when a copy of a damaged save is all that there is" {
+  set_time_limit(2m)
+  tab = open_game()
+  for key in ["journal.unread", "journal.unread.2", "journal.replaced"] {
+    tab.store(:local, key, "oops")
+    expect tab.is_enabled("Start over")
+    tab.reload()
+    expect shown_notice(tab) == ""
+    tab.click("Start over")
+    tab.click("Erase")
+    expect tab.stored(:local, key) is none and tab.is_disabled("Start over")
+  }
+}
+
+test "two tabs that toss at once over a damaged save keep its readable tosses, once" {
+  set_time_limit(2m)
+  (first, second) = (open_game(), open_game())
+  toss_at(first, 1200, "No call")
+  first.store(:local, "journal", save_of([too_slow, edge_on_stone]), is_heard: each(true, false))
+  first.click("Toss it again")
+  second.click("Toss")
+  wait(3s)
+  expect saved_tosses(first)
+    == ["stone 3200 3000 edge", "felt 1200 2000 uncalled", "felt 2400 2000 heads"]
+
+  // The edge began a streak, so the patch on felt has a radius of 480.
+  for tab in [first, second] {
+    expect shown_tally(tab) == "Heads 1, Tails 1, Edge 0, 7.0% charted" and shown_notice(tab) == ""
+  }
+}
+
+test "when storage is full, a damaged save can still be played on from, and erased" {
+  set_time_limit(2m)
+  text = save_of([heads_on_felt, too_slow])
+  tab = open_save(text)
+  tab.set_storage_full(true)
+  for _ in 0..2 { toss_at(tab, 1200, "No call") }
+  expect shown_tally(tab) == "Heads 1, Tails 2, Edge 0, 4.9% charted"
+  expect stored_texts(tab) == [text] and shown_notice(tab) == ""
+
+  tab.click("Start over")
+  tab.click("Erase")
+  expect not stored_texts(tab).has(text)
+  toss_at(tab, 1200, "No call")
+  expect shown_tally(tab) == "Heads 0, Tails 1, Edge 0, 0.0% charted"
 }
 
 // These are the tosses and the counts that toss.tests has for native code.
