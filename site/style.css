@@ -70,6 +70,8 @@ h1 { font-size: 1.85rem; color: var(--chalk) }
 }
 .verdict .face-edge { text-shadow: 0 0 1.2rem white }
 
+.save-notice { position: absolute; z-index: 2; inset: 0.5rem 0.5rem auto; margin: 0 }
+
 /* Rays of light around a coin that's standing. */
 .triumph::before {
   content: "";

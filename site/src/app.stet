@@ -43,7 +43,7 @@ view Page() {
       <button
         class="ghost"
         aria-label="Start over"
-        disabled={saving.journal.entries.is_empty()}
+        disabled={saving.is_empty}
         on.click={start_over()}
       >
         <Icon name={icons.rotate_ccw}/>
@@ -55,6 +55,7 @@ view Page() {
         <Stage/>
         <StageButtons/>
         <Result/>
+        <SaveNotice/>
       </div>
       <Controls/>
     </section>
@@ -96,4 +97,18 @@ view Result() {
       <p>{verdict.remark}</p>
     }
   </div>
+}
+
+// This lies over the stage, so that no control moves under a finger when it goes.
+view SaveNotice() {
+  if saving.damage is some(damage) and not game.is_tumbling {
+    <p class="save-notice alert warning" role="alert">
+      match damage {
+        :tosses(
+          count
+        ) => "{count.with_noun("toss", "tosses")} couldn't be read from your save, and won't count."
+        :whole_save => "Your save couldn't be read, so this is a fresh start."
+      }
+    </p>
+  }
 }

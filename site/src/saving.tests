@@ -1,7 +1,9 @@
+import json
 import random
 import test_tabs { BrowserTab, css, wait }
 import ./helpers { map_shows, open_game, saved_tosses, shown_tally, shown_verdict, toss_at }
 import ./launch { Launch, Surface }
+import ./save { Saved }
 
 with test_tabs
 
@@ -57,7 +59,7 @@ test "play goes on when storage is full" {
   expect shown_tally(tab) == "Heads 1, Tails 1, Edge 0, 4.9% charted"
 }
 
-test "a saved toss that's out of range gives a fresh start" {
+test "a saved toss that's out of range leaves no dot" {
   tab = open_game()
   for (speed, tally) in [(1200, "Heads 0, Tails 1, Edge 0, 0.0% charted"), (9, nothing_yet)] {
     text = `{"attempts":[{"surface":"felt","launch":{"speed":SPEED,"spin":2000},"call":null}]}`
@@ -197,6 +199,15 @@ test "whatever is damaged and wherever it is, the game goes as if those tosses w
   toss_at(tab, 1200, "No call")
   expect saved_tosses(tab) == tosses and tosses.size == 9
   expect tab.stored(:local, "journal.unread") == save_of(entries)
+}
+
+test "the notice fits a phone, and goes as the coin is thrown, without moving the controls" {
+  tab = open_save(save_of([too_slow]))
+  tab.resize(340, 700)
+  expect shown_notice(tab) == one_toss_lost and not tab.overflows_horizontally(css("html"))
+  button = tab.bounding_box(css(".toss"))
+  tab.press("f")
+  expect shown_notice(tab) == "" and tab.bounding_box(css(".toss")) == button
 }
 
 test "every damaged save is kept through later tosses, until the player starts over" {
