@@ -1,5 +1,6 @@
 import crc { crc32 }
 import ./coin { half_thickness, radius }
+import ./launch { Setting }
 
 // At 0.8 m/s the coin is in the air for about 0.23 s.
 test "a gentle toss on felt lands by the number of half turns that it makes" {
@@ -33,7 +34,7 @@ test "a coin that has been counted lies or stands as its result says, and stays 
 }
 
 // Only a toss's settings are saved, so a change in how it lands rewrites players' dots, patches and
-// medals. The figures below are those of the published physics. If either test fails, mend the
+// medals. The figures below are those of the published physics. If a test of them fails, mend the
 // physics and not the figures.
 fn spread_of_tosses(surface: Surface, visit: fn(Toss)) {
   for speed in 800..=4000 by 64 {
@@ -67,12 +68,52 @@ test "those tosses come to rest exactly where and when they did" {
 
 fn resting_checksum(surface: Surface) -> u32 {
   var bytes = List<u8>()
-  spread_of_tosses(surface, toss => {
-    coin = toss.at_rest()
-    for number in [coin.time, coin.center.x, coin.center.y, coin.angle] {
-      bytes.put_be64(number.bits())
-    }
-  })
-
+  spread_of_tosses(surface, toss => put_resting_place(edit bytes, toss))
   crc32(0, bytes)
+}
+
+fn put_resting_place(edit bytes: List<u8>, toss: Toss) {
+  coin = toss.at_rest()
+  for number in [coin.time, coin.center.x, coin.center.y, coin.angle] {
+    bytes.put_be64(number.bits())
+  }
+}
+
+// No toss in that spread lasts 2.7 s, so it misses a change to what happens later. Of all the
+// tosses on each surface, these are the five longest, and then the longest heads and the longest
+// tails.
+const longest_tosses: List<(Surface, Setting, Setting, Text)> = [
+  (:felt, 3973, 2954, "edge after 2.88 s"),
+  (:felt, 3648, 3193, "edge after 2.84 s"),
+  (:felt, 3863, 1707, "edge after 2.83 s"),
+  (:felt, 3696, 3877, "edge after 2.80 s"),
+  (:felt, 3955, 3851, "edge after 2.78 s"),
+  (:felt, 3923, 1452, "heads after 1.75 s"),
+  (:felt, 3719, 812, "tails after 1.75 s"),
+  (:wood, 3797, 3771, "edge after 3.00 s"),
+  (:wood, 3394, 2896, "edge after 2.96 s"),
+  (:wood, 3970, 3598, "edge after 2.91 s"),
+  (:wood, 3884, 3899, "edge after 2.86 s"),
+  (:wood, 3745, 2901, "edge after 2.85 s"),
+  (:wood, 3454, 3865, "heads after 1.98 s"),
+  (:wood, 3953, 2531, "tails after 1.89 s"),
+  (:stone, 3911, 2084, "edge after 3.61 s"),
+  (:stone, 3914, 1874, "edge after 3.37 s"),
+  (:stone, 3990, 3383, "edge after 3.24 s"),
+  (:stone, 3836, 1030, "edge after 3.15 s"),
+  (:stone, 2655, 2731, "edge after 3.14 s"),
+  (:stone, 3864, 2799, "heads after 2.25 s"),
+  (:stone, 3958, 3627, "tails after 2.24 s"),
+]
+
+test "the longest tosses on each surface come to rest exactly as they did" {
+  var bytes = List<u8>()
+  for (surface, speed, spin, ending) in longest_tosses {
+    toss = Toss(surface, Launch { speed, spin })
+    found = "{toss.face.name} after {toss.duration().to_fixed(2)} s"
+    expect (surface, speed, spin, found) == (surface, speed, spin, ending)
+    put_resting_place(edit bytes, toss)
+  }
+
+  expect crc32(0, bytes) == 844398477
 }
