@@ -16,7 +16,9 @@ import ./stage/stage { Stage }
 claim before saving.erase() { dialog.confirm returned true }
 
 // No toss is recorded but the one that's in the air, as it was thrown and called.
-claim before saving.record(attempt) { game.phase is :tumbling(thrown, _) and attempt == thrown }
+claim before saving.record(throw) {
+  game.phase is :tumbling(thrown, _) and throw == :single(thrown)
+}
 
 // Nothing gets around those two rules.
 claim never uses Storage.set except [saving.record, saving.erase, knocks.toggle]

@@ -108,6 +108,6 @@ task land_on_leaving {
 // A toss counts from the moment that the coin is shown at rest.
 fn land() {
   :tumbling(thrown, _) = @phase else panic("only a coin that's in the air can land")
-  saving.record(thrown)
+  saving.record(:single(thrown))
   @phase = :landed(verdict.of_latest(saving.journal))
 }

@@ -1,6 +1,7 @@
-// The player's tosses, and what their calls have earned.
+// The player's tosses and handfuls, and what their calls have earned.
 import json { Json }
 import ./coin { Face }
+import ./handful { Handful }
 import ./launch { Launch, Surface }
 import ./patch { Patch }
 import ./toss { outcome }
@@ -13,19 +14,36 @@ const edge_radius = 1100
 pub data Attempt { surface: Surface, launch: Launch, call: Face? }
 pub Attempt is Json
 
+pub type Throw = single(Attempt) | handful(Handful)
+pub Throw is Json
+
+fn Throw.as_single(self) -> Attempt? {
+  if self is :single(attempt) { attempt } else { none }
+}
+
+fn Throw.as_handful(self) -> Handful? {
+  if self is :handful(handful) { handful } else { none }
+}
+
+fn Throw.has_shown(self, surface: Surface, launch: Launch) -> Bool {
+  self is :handful(handful) and handful.surface == surface and handful.covers(launch)
+}
+
 pub data Entry {
   attempt: Attempt,
   face: Face,
   patch: Patch?,
   // Whether the same toss had been made before.
   is_repeat: Bool,
-  // Whether the map gave no sign of the result, by a dot or a patch.
+  // Whether the map gave no sign of the result, by a dot, a patch or a handful.
   is_blind: Bool,
   // How many blind calls in a row had been right, once this toss was over.
   streak: Size,
 }
 
-pub type Journal { pub readonly entries: List<Entry> }
+pub type Journal { pub readonly throws: List<Throw>, pub readonly entries: List<Entry> }
+  // Dots, patches and medals all come from entries, and only a single toss has one.
+  claim @entries.map(entry => entry.attempt) == @throws.filter_map(throw => throw.as_single())
   // Each result is that of a full toss.
   claim every entry in @entries {
     entry.face == outcome(entry.attempt.surface, entry.attempt.launch)
@@ -50,17 +68,27 @@ pub proof fn never_contradicts_itself(journal: Journal) {
   }
 }
 
-pub fn Journal.new() -> Journal { Journal { entries: [] } }
+pub fn Journal.new() -> Journal { Journal { throws: [], entries: [] } }
 
 pub fn Journal.record(edit self, attempt: Attempt) {
   claim @entries.size == old @entries.size + 1 and @entries[@entries.size - 1].attempt == attempt
   claim every i, entry in old @entries { @entries[i] == entry }
-  claim is_scored_fairly(@entries[@entries.size - 1], old @entries)
+  claim @throws == old @throws + [Throw.single(attempt)]
+  claim is_scored_fairly(@entries[@entries.size - 1], old @entries, old @throws)
+
+  // Ground that a handful has shown never builds the streak.
+  claim every throw in old @throws {
+    if throw is :handful(seen) and seen.surface == attempt.surface and seen.covers(attempt.launch) {
+      @streak() <= old @streak()
+    }
+  }
 
   (surface, launch) = (attempt.surface, attempt.launch)
   face = outcome(surface, launch)
   is_repeat = @entries.any(it => it.attempt.surface == surface and it.attempt.launch == launch)
-  is_blind = not is_repeat and not @patches(surface).any(patch => patch.covers(launch))
+  is_blind = not is_repeat
+    and not @patches(surface).any(patch => patch.covers(launch))
+    and not @throws.any(throw => throw.has_shown(surface, launch))
   var entry = Entry { attempt, face, patch: none, is_repeat, is_blind, streak: @streak() }
   if attempt.call == some(face) {
     if is_blind { entry.streak += 1 }
@@ -70,10 +98,19 @@ pub fn Journal.record(edit self, attempt: Attempt) {
   }
 
   @entries.push(entry)
+  @throws.push(:single(attempt))
+}
+
+pub fn Journal.record_handful(edit self, handful: Handful) {
+  // It earns nothing, and leaves the streak and all earlier scores alone.
+  claim @entries == old @entries
+  claim @throws == old @throws + [Throw.handful(handful)]
+
+  @throws.push(:handful(handful))
 }
 
 // Saved tosses are scored again at each visit, so a change to these numbers resizes old patches.
-spec fn is_scored_fairly(entry: Entry, earlier: [Entry]) -> Bool {
+spec fn is_scored_fairly(entry: Entry, earlier: [Entry], throws: [Throw]) -> Bool {
   Attempt { surface, launch, call } = entry.attempt
   is_repeat = any it in earlier {
     it.attempt.surface == surface and it.attempt.launch == launch
@@ -83,7 +120,11 @@ spec fn is_scored_fairly(entry: Entry, earlier: [Entry]) -> Bool {
     it.attempt.surface == surface and it.patch is some(patch) and patch.covers(launch)
   }
 
-  is_blind = not is_repeat and not is_charted
+  is_shown = any it in throws {
+    it is :handful(handful) and handful.surface == surface and handful.covers(launch)
+  }
+
+  is_blind = not is_repeat and not is_charted and not is_shown
   so_far = earlier.last()?.streak else 0
   streak = if call is none {
     so_far
@@ -115,26 +156,32 @@ fn earned_radius(entry: Entry) -> Int {
   smallest_radius + radius_per_streak * min(entry.streak, longest_rewarded_streak)
 }
 
-// Makes this the journal of exactly these attempts. It's usually just a toss behind them, and then
+// Makes this the journal of exactly these throws. It's usually just a toss behind them, and then
 // the earlier ones aren't simulated again.
-pub fn Journal.catch_up(edit self, attempts: [Attempt]) {
-  claim @entries.size == attempts.size
-  claim every i, attempt in attempts { @entries[i].attempt == attempt }
+pub fn Journal.catch_up(edit self, throws: [Throw]) {
+  claim @throws == throws
 
-  if not @is_start_of(attempts) { @entries.clear() }
-  while @entries.size < attempts.size { @record(attempts[@entries.size]) }
+  if not @is_start_of(throws) { self = Journal() }
+  while @throws.size < throws.size {
+    match throws[@throws.size] {
+      :single(attempt) => @record(attempt)
+      :handful(handful) => @record_handful(handful)
+    }
+  }
 }
 
-fn Journal.is_start_of(self, attempts: [Attempt]) -> Bool {
-  if @entries.size > attempts.size { return false }
-  for i, entry in @entries {
-    if entry.attempt != attempts[i] { return false }
+fn Journal.is_start_of(self, throws: [Throw]) -> Bool {
+  if @throws.size > throws.size { return false }
+  for i, throw in @throws {
+    if throw != throws[i] { return false }
   }
 
   true
 }
 
 pub fn Journal.streak(self) -> Size { @entries.last()?.streak else 0 }
+
+pub fn Journal.handfuls(self) -> List<Handful> { @throws.filter_map(throw => throw.as_handful()) }
 
 pub fn Journal.entries_on(self, surface: Surface) -> List<Entry> {
   // A map has a dot for each toss on its surface, and no others.

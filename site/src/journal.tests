@@ -1,3 +1,5 @@
+import ./launch { Setting }
+
 // At this spin on felt, speeds of 1400 to 1800 and 2300 to 2700 land heads, 800 to 1300 and 3700 to
 // 4000 land tails, and 2319 lands on the edge.
 fn on_felt(speed: Int, call: Face?) -> Attempt {
@@ -54,11 +56,56 @@ test "a called edge earns the largest patch" {
 }
 
 test "catching up gives the same journal as starting afresh" (
-  shared: List<Attempt>,
-  stale: List<Attempt>,
-  fresh: List<Attempt>,
+  shared: List<Throw>,
+  stale: List<Throw>,
+  fresh: List<Throw>,
 ) {
-  var journal = journal_of(shared + stale)
+  var journal = journal_of_throws(shared + stale)
   journal.catch_up(shared + fresh)
-  expect journal == journal_of(shared + fresh)
+  expect journal == journal_of_throws(shared + fresh)
+}
+
+fn journal_of_throws(throws: [Throw]) -> Journal {
+  var journal = Journal()
+  for throw in throws {
+    match throw {
+      :single(attempt) => journal.record(attempt)
+      :handful(handful) => journal.record_handful(handful)
+    }
+  }
+
+  journal
+}
+
+fn shaky_at(speed: Setting) -> Throw {
+  :handful(Handful { surface: :felt, aim: Launch { speed, spin: 2000 }, hand: :shaky, call: :edge })
+}
+
+fn streak_after(handful: Throw, surface: Surface, speed: Setting, spin: Setting) -> Int {
+  launch = Launch { speed, spin }
+  toss = Throw.single(Attempt { surface, launch, call: outcome(surface, launch) })
+  journal_of_throws([handful, toss]).streak()
+}
+
+test "a handful's whole rectangle on its surface is no longer new ground, and nothing else" {
+  for (speed, spin) in [(2400, 2000), (2405, 2003), (2450, 2050), (2350, 1950), (2350, 2047)] {
+    expect streak_after(shaky_at(2400), :felt, speed, spin) == 0
+    expect streak_after(shaky_at(2400), :wood, speed, spin) == 1
+  }
+
+  for (speed, spin) in [(2451, 2000), (2349, 2000), (2400, 2051), (2400, 1949)] {
+    expect streak_after(shaky_at(2400), :felt, speed, spin) == 1
+  }
+
+  // The last coins of this one are at 3995.
+  expect streak_after(shaky_at(3985), :felt, 4000, 2000) == 0
+}
+
+test "a handful leaves earlier scores and the streak, and makes no toss a repeat" {
+  journal = journal_of_throws([
+    :single(on_felt(2500, :heads)), shaky_at(2500), shaky_at(1500), :single(on_felt(1500, :heads)),
+    :single(on_felt(900, :tails)),
+  ])
+  expect radii(journal) == [400, 320, 480] and streaks(journal) == [1, 1, 2]
+  expect not journal.entries.any(entry => entry.is_repeat)
 }

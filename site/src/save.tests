@@ -1,9 +1,7 @@
-import ./launch { Launch }
-
 test "a toss counts exactly when both of its settings are in range" (
   tosses: List<(Attempt, i16, i16)>,
 ) {
-  var entries = List<Text>(), readable = List<Attempt>()
+  var entries = List<Text>(), readable = List<Throw>()
   for (attempt, more_speed, more_spin) in tosses {
     (speed, spin) = (attempt.launch.speed + more_speed, attempt.launch.spin + more_spin)
     entries.push(
@@ -16,7 +14,7 @@ test "a toss counts exactly when both of its settings are in range" (
       )
     )
     if 800 <= speed <= 4000 and 800 <= spin <= 4000 {
-      readable.push(Attempt { ..attempt, launch: Launch { speed, spin } })
+      readable.push(:single(Attempt { ..attempt, launch: Launch { speed, spin } }))
     }
   }
 
@@ -26,9 +24,14 @@ test "a toss counts exactly when both of its settings are in range" (
   expect saved.damage == if lost == 0 { none } else { some(Damage.tosses(lost)) }
 }
 
-test "no slip of one character makes a different toss, unless it's in a number" {
-  attempt = Attempt { surface: :stone, launch: Launch { speed: 3200, spin: 3000 }, call: :edge }
-  text = json.encode(Saved { attempts: [attempt] })
+test "no slip of one character makes a different toss or handful, unless it's in a number" {
+  launch = Launch { speed: 3200, spin: 3000 }
+  throw = each(
+    Throw.single(Attempt { surface: :stone, launch, call: :edge }),
+    Throw.handful(Handful { surface: :stone, aim: launch, hand: :shaky, call: :edge }),
+  )
+
+  text = write(Reading { attempts: [throw] })
   for at in 0..text.size {
     if text[at].is_digit() { continue }
     for slip in ["", "x", "7"] {
@@ -44,4 +47,39 @@ test "a whole toss isn't damaged by a field that the page doesn't know" {
     `{"surface":"felt","launch":{"speed":2400,"spin":2000},"note":"lucky","call":` + call + "}"
   saved = read(`{"version":2,"attempts":[` + entry + "]}")
   expect saved.attempts.size == 1 and saved.damage is none
+}
+
+const saved_toss = `{"surface":"felt","launch":{"speed":2400,"spin":2000},"call":"heads"}`
+
+const saved_handful =
+  `{"surface":"felt","aim":{"speed":2400,"spin":2000},"hand":"wild","call":"edge"}`
+
+test "tosses are saved as they always were, and handfuls among them with no results" {
+  launch = Launch { speed: 2400, spin: 2000 }
+  toss = Throw.single(Attempt { surface: :felt, launch, call: :heads })
+  handful = Throw.handful(Handful { surface: :felt, aim: launch, hand: :wild, call: :edge })
+  expect write(Reading { attempts: [toss, handful, toss] })
+    == `{"attempts":[` + [saved_toss, saved_handful, saved_toss].join(",") + "]}"
+}
+
+test "beside a damaged entry, tosses and handfuls are all kept in order" (throws: List<Throw>) {
+  entries = throws.map(throw => json.encode(pack(throw))) + ["7"]
+  expect read(`{"attempts":[` + entries.join(",") + "]}")
+    == Reading { attempts: throws, damage: Damage.tosses(1) }
+}
+
+test "a damaged handful is one damaged toss, and is never read as a single one" {
+  (sound, damaged) = each(
+    ("wild", "drunk"),
+    ("wild", "exact"),
+    (`"wild"`, "null"),
+    (`,"hand":"wild"`, ""),
+    ("hand", "hend"),
+    ("aim", "launch"),
+    ("2400", "4001"),
+    ("call", "cell"),
+  )
+
+  saved = read(`{"attempts":[` + saved_handful.replace(sound, damaged) + "]}")
+  expect saved == Reading { damage: Damage.tosses(1) }
 }

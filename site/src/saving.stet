@@ -1,7 +1,7 @@
 // Keeps the journal across reloads and tabs. Only what the player chose is saved, and the results
 // and patches are worked out again, so saved text can't hold a wrong one.
 import storage
-import ./journal { Attempt, Journal }
+import ./journal { Journal, Throw }
 import ./save { Reading }
 
 const save_key = "journal"
@@ -15,7 +15,7 @@ pub var journal = Journal()
 var copies = copy_keys()
 
 pub live damage = @saved.value.damage
-pub live is_empty = @journal.entries.is_empty() and @damage is none and @copies.is_empty()
+pub live is_empty = @journal.throws.is_empty() and @damage is none and @copies.is_empty()
 
 task follow_saved_attempts {
   restart on @saved.value
@@ -23,10 +23,10 @@ task follow_saved_attempts {
   @journal.catch_up(@saved.value.attempts)
 }
 
-pub fn record(attempt: Attempt) {
+pub fn record(throw: Throw) {
   copy_if_damaged()
   @saved.change(it => {
-    it.attempts.push(attempt)
+    it.attempts.push(throw)
     it.damage = none
   })
 

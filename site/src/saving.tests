@@ -2,8 +2,8 @@ import json
 import random
 import test_tabs { BrowserTab, css, wait }
 import ./helpers { map_shows, open_game, saved_tosses, shown_tally, shown_verdict, toss_at }
+import ./journal { Attempt }
 import ./launch { Launch, Surface }
-import ./save { Saved }
 
 with test_tabs
 
@@ -295,7 +295,7 @@ test "in the browser too, saved tosses all over each map land as they always hav
   }
 
   tab = open_game()
-  tab.store(:local, "journal", json.encode(Saved { attempts }))
+  tab.store(:local, "journal", save_of(attempts.map(attempt => json.encode(attempt))))
   tab.reload()
   tab.click(css(".segmented button", text: surface.title))
   expect shown_tally(tab) == tally
