@@ -66,9 +66,11 @@ h1 { font-size: 1.85rem; color: var(--chalk) }
 .verdict strong {
   display: block;
   font: 700 2.4rem/1.15 var(--font-heading);
-  color: color-mix(in oklab, var(--face), white 48%);
+  color: color-mix(in oklab, var(--face, var(--chalk)), white 48%);
 }
 .verdict .face-edge { text-shadow: 0 0 1.2rem white }
+.counts { display: flex; justify-content: center; gap: 0 0.9rem; margin: 0; padding: 0; list-style: none }
+.counts li { display: flex; align-items: center; gap: 0.35rem; margin: 0 }
 
 .save-notice { position: absolute; z-index: 2; inset: 0.5rem 0.5rem auto; margin: 0 }
 
@@ -98,11 +100,12 @@ h1 { font-size: 1.85rem; color: var(--chalk) }
 .controls { display: grid; gap: 0.5rem }
 .dial { display: grid; grid-template-columns: 3rem minmax(0, 1fr) auto 6.2rem auto; align-items: center; gap: 0.25rem }
 .dial input { min-width: 0; width: 100%; font-variant-numeric: tabular-nums }
-.choices { display: flex; flex-wrap: wrap; gap: 0.5rem 1rem }
+.choices { display: flex; flex-wrap: wrap; align-items: end; gap: 0.5rem 1rem }
 .choices > div { flex: auto; display: grid; gap: 0.2rem }
 .choices .segmented { display: flex; width: 100% }
-.choices button { flex: auto }
-.toss { height: 2.9rem; margin-top: 0.25rem; font-size: 1.05rem; font-weight: 700 }
+.choices .segmented button { flex: auto }
+/* Its width doesn't follow its label, so nothing moves during a press. */
+.toss { flex: 3 1 14rem; height: 2.9rem; margin-top: 0.25rem; font-size: 1.05rem; font-weight: 700 }
 
 /* The map */
 

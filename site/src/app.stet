@@ -3,6 +3,7 @@ import widgets/dialog
 import widgets/toasts
 import widgets/tooltips
 import ./challenges { Challenges }
+import ./coin { Face }
 import ./controls { Controls }
 import ./game
 import ./help { HelpButton }
@@ -12,12 +13,17 @@ import ./map/map { MapPanel }
 import ./map/viewport
 import ./saving
 import ./stage/stage { Stage }
+import ./verdict { remark_on_handful }
 
 claim before saving.erase() { dialog.confirm returned true }
 
-// No toss is recorded but the one that's in the air, as it was thrown and called.
+// No toss is recorded but the one that's in the air, as it was thrown and called, and no handful
+// but the one that's in the tray.
 claim before saving.record(throw) {
-  game.phase is :tumbling(thrown, _) and throw == :single(thrown)
+  match throw {
+    :single(attempt) => game.phase is :tumbling(thrown, _) and attempt == thrown
+    :handful(handful) => game.phase is :scattered(tray) and handful == tray.handful
+  }
 }
 
 // Nothing gets around those two rules.
@@ -26,7 +32,7 @@ claim never uses Storage.set except [saving.record, saving.erase, knocks.toggle]
 action start_over() {
   skip if running
 
-  detail = "This erases your dots, patches and medals on all three surfaces."
+  detail = "This erases your dots, patches, medals and handfuls on all three surfaces."
   if await dialog.confirm("Start over?", detail: detail, accept: "Erase", is_destructive: true) {
     game.pick_up_coin()
     saving.erase()
@@ -97,6 +103,18 @@ view Result() {
     if game.phase is :landed(verdict) {
       <strong class="face-{verdict.face.name}">{verdict.face.title}</strong>
       <p>{verdict.remark}</p>
+    }
+    if game.tray is some(tray) {
+      counts = tray.counts()
+      <strong>"{counts.thrown} coins"</strong>
+      <ul class="counts">
+        for face in Face.all {
+          <li>
+            <span class="swatch face-{face.name}"></span>"{face.title} {counts.showing(face)}"
+          </li>
+        }
+      </ul>
+      <p>{remark_on_handful(tray)}</p>
     }
   </div>
 }

@@ -4,6 +4,7 @@ import icons { Icon }
 import widgets/toasts
 import ./coin { Face }
 import ./game
+import ./handful { Hand }
 import ./launch { Launch, Setting, Surface, highest_setting, lowest_setting, nearest_setting }
 
 pub view Controls() {
@@ -28,7 +29,10 @@ pub view Controls() {
       <SurfaceChoice/>
       <CallChoice/>
     </div>
-    <TossButton/>
+    <div class="choices">
+      <HandChoice/>
+      <TossButton/>
+    </div>
   </div>
 }
 
@@ -71,7 +75,8 @@ view TossButton() {
     on.click={finish_press(event.click_count > 0)}
   >
     match game.phase {
-      :ready => "Toss"
+      :ready if game.hand is none => "Toss"
+      :ready | :scattered(_) => "Toss a handful"
       :tumbling(_, _) => "Skip to the end"
       :landed(_) => "Toss it again"
     }
@@ -154,6 +159,20 @@ view CallChoice() {
         </button>
       }
       <button aria-pressed={game.call is none} on.click={game.make_call(none)}>"No call"</button>
+    </div>
+  </div>
+}
+
+view HandChoice() {
+  <div role="group" aria-label="Hand">
+    <span class="caption">"Hand"</span>
+    <div class="segmented">
+      <button aria-pressed={game.hand is none} on.click={game.choose_hand(none)}>"Exact"</button>
+      for hand in Hand.all {
+        <button aria-pressed={game.hand == some(hand)} on.click={game.choose_hand(hand)}>
+          {hand.title}
+        </button>
+      }
     </div>
   </div>
 }

@@ -176,3 +176,21 @@ test "a skip that's given up doesn't use up the next press, of any kind" {
     expect (next, tab.is_visible("Skip to the end")) == (next, true)
   }
 }
+
+test "a press that begins as a skip throws no handful, and the next press throws just one" {
+  set_time_limit(2m)
+  presser = Presser.all[each(0..Presser.all.size)]
+  tab = open_game()
+  tab.click("Toss")
+  begin_press(tab, presser)
+
+  // The hand is chosen by whatever isn't holding the button.
+  if presser is :mouse | :finger { tab.press_in("Shaky", "enter") } else { tab.click("Shaky") }
+  expect tab.texts(css(".toss")) == ["Toss a handful"]
+  end_press(tab, presser)
+  expect saved_tosses(tab) == ["felt 2400 2000 heads"]
+
+  begin_press(tab, presser)
+  end_press(tab, presser)
+  expect saved_tosses(tab) == ["felt 2400 2000 heads", "felt 2400 2000 heads shaky"]
+}

@@ -1,6 +1,7 @@
 // The state of play: what the player has chosen, and how far the toss has got.
 import browser
 import ./coin { Face }
+import ./handful { Hand, Handful, Tray }
 import ./journal { Attempt }
 import ./knocks
 import ./launch { Launch, Surface }
@@ -13,25 +14,33 @@ import ./verdict { Verdict }
 const longest_frame_ms = 100.0
 
 // A coin in the air keeps its own settings and call, so no later choice can change what's recorded.
-pub type Phase = ready | tumbling(thrown: Attempt, seconds: F64) | landed(Verdict)
+pub type Phase = ready | tumbling(thrown: Attempt, seconds: F64) | landed(Verdict) | scattered(Tray)
 
 pub var surface = Surface.felt
 pub var launch = Launch { speed: 2400, spin: 2000 }
 pub var call: Face? = Face.heads
+pub var hand: Hand? = none
 pub var is_slow_motion = true
 pub var phase = Phase.ready
 
 pub live toss = Toss(@surface, @launch)
 pub live is_tumbling = @phase is :tumbling(_, _)
+pub live tray: Tray? = if @phase is :scattered(landed) { landed } else { none }
 
 // The stage plays the toss that will be recorded.
 tested claim if @phase is :tumbling(thrown, _) {
-  thrown.surface == @surface and thrown.launch == @launch and thrown.call == @call
+  thrown.surface == @surface and thrown.launch == @launch and thrown.call == @call and @hand is none
+}
+
+// A tray never outlasts the choices that it was thrown with.
+tested claim if @phase is :scattered(landed) {
+  @hand is some(chosen)
+    and landed.handful == Handful { surface: @surface, aim: @launch, hand: chosen, call: @call }
 }
 
 // The moment of the toss that the stage shows.
 pub live time = match @phase {
-  :ready => 0.0
+  :ready | :scattered(_) => 0.0
   :tumbling(_, seconds) => seconds
   :landed(_) => replay.end_time(@toss)
 }
@@ -54,6 +63,12 @@ pub fn make_call(chosen: Face?) {
   @call = chosen
 }
 
+pub fn choose_hand(chosen: Hand?) {
+  if chosen == @hand { return }
+  pick_up_coin()
+  @hand = chosen
+}
+
 pub fn toggle_slow_motion() { @is_slow_motion = not @is_slow_motion }
 
 // A toss that's under way lands first, as it was thrown and called, so a call can't be taken back.
@@ -69,15 +84,37 @@ pub fn skip() {
 }
 
 pub fn toss_or_skip() {
-  claim if old @phase is not :tumbling(_, _) {
+  claim if old @phase is not :tumbling(_, _) and old @hand is none {
     @phase is :tumbling(thrown, _)
       and thrown == Attempt { surface: old @surface, launch: old @launch, call: old @call }
   }
 
+  claim if old @phase is not :tumbling(_, _) and old @hand is some(held) {
+    @phase is :scattered(landed)
+      and landed.handful
+        == Handful { surface: old @surface, aim: old @launch, hand: held, call: old @call }
+  }
+
   if @is_tumbling { return land() }
+  if @hand is some(hand) { return scatter(hand) }
   chosen = Attempt { surface: @surface, launch: @launch, call: @call }
   knocks.get_ready()
   @phase = :tumbling(chosen, 0.0)
+}
+
+fn scatter(hand: Hand) {
+  handful = Handful { surface: @surface, aim: @launch, hand, call: @call }
+  @phase = :scattered(Tray(handful))
+  saving.record(:handful(handful))
+}
+
+// Another window may start over, and the tray would then show ground that counts as new.
+task clear_erased_tray {
+  restart on saving.journal.throws
+
+  if @tray is some(tray) and not saving.journal.throws.has(:handful(tray.handful)) {
+    @phase = :ready
+  }
 }
 
 task tumble {

@@ -1,5 +1,8 @@
 import test_tabs { BrowserTab, css, wait }
-import ./helpers { open_game, saved_tosses, shown_verdict, toss_at, toss_quickly }
+import ./helpers {
+  aim_at, open_game, saved_tosses, shown_hand, shown_handful, shown_streak, shown_tally,
+  shown_verdict, toss_at, toss_handful, toss_quickly,
+}
 
 with test_tabs
 
@@ -60,7 +63,17 @@ test "a call that's changed in midair is for the next toss" {
     == ["Heads", "Same toss, same result. Called it! You charted 3.1% of the map."]
 }
 
-type Change = surface | slider | field | button | arrow_key | map_click | medal | call | call_key
+type Change =
+  | surface
+  | slider
+  | field
+  | button
+  | arrow_key
+  | map_click
+  | medal
+  | call
+  | call_key
+  | hand
 
 // From 2.4 m/s and 2000°/s on felt, with a call of heads, and with a dot and a medal to click.
 fn make_change(tab: BrowserTab, change: Change) {
@@ -82,6 +95,7 @@ fn make_change(tab: BrowserTab, change: Change) {
     :medal => tab.click("Set up your edge on stone")
     :call => tab.click("No call")
     :call_key => tab.press("t")
+    :hand => for hand in ["Wild", "Exact"] { tab.click(hand) }
   }
 }
 
@@ -95,6 +109,7 @@ table set_up_by(change: Change) -> Str {
   :medal     => "stone 2562 2000 heads"
   :call      => "felt 2400 2000 uncalled"
   :call_key  => "felt 2400 2000 tails"
+  :hand      => "felt 2400 2000 heads"
 }
 
 test "whatever is changed in midair, the coin lands once, as it was thrown and called" {
@@ -176,4 +191,93 @@ test "however and whenever the player leaves, what was thrown is saved once, and
   }
 
   expect saved_tosses(leave(tab, exit)) == thrown
+}
+
+test "a handful lands at once, is counted in the verdict, and earns nothing" {
+  set_time_limit(2m)
+  tab = open_game()
+  expect shown_hand(tab) == "Exact"
+  toss_handful(tab, "Steady")
+  expect shown_handful(tab)
+    == "121 coins, Heads 121, Tails 0, Edge 0, 121 matched your call of heads."
+  toss_handful(tab, "Shaky")
+  expect shown_handful(tab)
+    == "121 coins, Heads 119, Tails 0, Edge 2, 119 matched your call of heads."
+  tab.click("Wild")
+  for _ in 0..2 {
+    tab.press("f")
+    expect shown_handful(tab)
+      == "121 coins, Heads 58, Tails 61, Edge 2, 58 matched your call of heads."
+  }
+
+  expect shown_tally(tab) == "Heads 0, Tails 0, Edge 0, 0.0% charted" and shown_streak(tab) == "0/3"
+  expect tab.count(css(".met, .won")) == 0 and tab.is_enabled("Start over")
+  expect saved_tosses(tab)
+    == ["steady", "shaky", "wild", "wild"].map(hand => "felt 2400 2000 heads {hand}")
+}
+
+test "a handful at the map's side leaves out the coins that are out of range" {
+  set_time_limit(2m)
+  tab = open_game()
+  aim_at(tab, 800, 800)
+  toss_handful(tab, "Wild")
+  expect shown_handful(tab) == "36 coins, Heads 8, Tails 28, Edge 0, 8 matched your call of heads."
+  aim_at(tab, 3980, 2000)
+  tab.click("No call")
+  toss_handful(tab, "Shaky")
+  expect shown_handful(tab) == "88 coins, Heads 1, Tails 87, Edge 0, You made no call."
+}
+
+test "a toss on ground that a handful has shown builds no streak, before or after a reload" {
+  set_time_limit(2m)
+  (thrown_on, speed, spin, percent, streak) = each(
+    ("Felt", 2450, 2050, "3.1%", "0/3"),
+    ("Felt", 2405, 2003, "3.1%", "0/3"),
+    ("Felt", 2451, 2000, "4.9%", "1/3"),
+    ("Wood", 2400, 2000, "4.9%", "1/3"),
+  )
+
+  tab = open_game()
+  tab.click(thrown_on)
+  toss_handful(tab, "Shaky")
+  for label in ["Felt", "Exact"] { tab.click(label) }
+  aim_at(tab, speed, spin)
+  toss_quickly(tab)
+  expect shown_verdict(tab) == ["Heads", "Called it! You charted {percent} of the map."]
+  for _ in 0..2 {
+    expect shown_tally(tab) == "Heads 1, Tails 0, Edge 0, {percent} charted"
+    expect shown_streak(tab) == streak
+    tab.reload()
+  }
+}
+
+test "a hand that's chosen in midair lands the coin, and a wrongly called handful costs nothing" {
+  set_time_limit(2m)
+  tab = open_game()
+  tab.click("Toss")
+  wait(300ms)
+  tab.click("Shaky")
+  expect saved_tosses(tab) == ["felt 2400 2000 heads"] and shown_handful(tab) == ""
+  expect shown_tally(tab) == "Heads 1, Tails 0, Edge 0, 4.9% charted" and shown_streak(tab) == "1/3"
+
+  tab.click("Call tails")
+  tab.click("Toss a handful")
+  tab.reload()
+  expect saved_tosses(tab) == ["felt 2400 2000 heads", "felt 2400 2000 tails shaky"]
+  expect shown_tally(tab) == "Heads 1, Tails 0, Edge 0, 4.9% charted" and shown_streak(tab) == "1/3"
+  expect shown_hand(tab) == "Exact"
+}
+
+test "a handful stays until a choice is changed" {
+  set_time_limit(2m)
+  tab = open_game()
+  toss_handful(tab, "Shaky")
+  for label in ["Felt", "Call heads", "Shaky", "Zoom in", "Slow motion"] { tab.click(label) }
+  wait(5s)
+  for label in ["Speed up", "Spin down", "Wood", "Call tails", "Wild", "Exact"] {
+    expect shown_handful(tab).starts_with("121 coins")
+    tab.click(label)
+    expect (label, shown_handful(tab)) == (label, "")
+    tab.press("f")
+  }
 }

@@ -1,8 +1,8 @@
 // Steps that the page tests share. At the opening spin of 2000°/s on felt, speeds of 0.8 to 1.3 and
 // 3.7 to 4 land tails, 1.4 to 1.8 and 2.4 to 2.7 land heads, and 2.317 to 2.321 land on the edge.
-import json { Json }
+import json
 import test_tabs { BrowserTab, css, open_tab }
-import ./journal { Attempt }
+import ./save { Saved }
 
 pub fn open_game() -> BrowserTab {
   tab = open_tab("/")
@@ -20,6 +20,26 @@ pub fn toss_at(tab: BrowserTab, speed: Int, call: Str) {
   tab.click(call)
   toss_quickly(tab)
 }
+
+pub fn aim_at(tab: BrowserTab, speed: Int, spin: Int) {
+  tab.type(css("input[aria-label=Speed]"), "{speed}")
+  tab.type(css("input[aria-label=Spin]"), "{spin}")
+}
+
+pub fn toss_handful(tab: BrowserTab, hand: Str) {
+  tab.click(hand)
+  tab.click("Toss a handful")
+}
+
+pub fn shown_handful(tab: BrowserTab) -> Text {
+  tab.texts(css(".verdict strong, .verdict li, .verdict p")).join(", ")
+}
+
+pub fn shown_hand(tab: BrowserTab) -> Text {
+  tab.texts(css("[aria-label=Hand] [aria-pressed=true]")).join(", ")
+}
+
+pub fn shown_streak(tab: BrowserTab) -> Text { tab.texts(css(".badge"))[0] }
 
 pub fn shown_verdict(tab: BrowserTab) -> List<Text> { tab.texts(css(".verdict > *")) }
 
@@ -51,12 +71,11 @@ pub fn map_pixel(tab: BrowserTab, x: F64, y: F64) -> Text {
 
 pub fn shown_tally(tab: BrowserTab) -> Text { tab.texts(css(".key li, .charted")).join(", ") }
 
-data Stored { attempts: List<Attempt> }
-Stored is Json
-
 pub fn saved_tosses(tab: BrowserTab) -> List<Text> {
   text = tab.stored(:local, "journal") else return []
-  json.decode<Stored>(text).attempts.map(it => {
-    "{it.surface.name} {it.launch.speed} {it.launch.spin} {it.call?.name else "uncalled"}"
+  json.decode<Saved>(text).attempts.map(it => {
+    launch = it.launch else it.aim else panic("a throw has its settings")
+    hand = if it.hand is some(chosen) { " {chosen.name}" } else { "" }
+    "{it.surface.name} {launch.speed} {launch.spin} {it.call?.name else "uncalled"}{hand}"
   })
 }

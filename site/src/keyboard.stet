@@ -7,7 +7,7 @@ import ./map/viewport
 pub type Order = toss | call(Face?) | zoom(factor: F64)
 
 pub const commands: List<Command<Order>> = [
-  Command { id: Order.toss, label: "Flip the coin, or skip to the end", keys: "f" },
+  Command { id: Order.toss, label: "Flip the coin or a handful, or skip to the end", keys: "f" },
   Command { id: Order.call(Face.heads), label: "Call heads", keys: "h" },
   Command { id: Order.call(Face.tails), label: "Call tails", keys: "t" },
   Command { id: Order.call(Face.edge), label: "Call edge", keys: "e" },

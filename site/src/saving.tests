@@ -1,7 +1,10 @@
 import json
 import random
 import test_tabs { BrowserTab, css, wait }
-import ./helpers { map_shows, open_game, saved_tosses, shown_tally, shown_verdict, toss_at }
+import ./helpers {
+  map_shows, open_game, saved_tosses, shown_handful, shown_streak, shown_tally, shown_verdict,
+  toss_at, toss_handful,
+}
 import ./journal { Attempt }
 import ./launch { Launch, Surface }
 
@@ -299,4 +302,54 @@ test "in the browser too, saved tosses all over each map land as they always hav
   tab.reload()
   tab.click(css(".segmented button", text: surface.title))
   expect shown_tally(tab) == tally
+}
+
+test "a handful of an unknown hand is one damaged toss, and a new handful ends the notice" {
+  set_time_limit(2m)
+  tab = open_game()
+  toss_handful(tab, "Shaky")
+  tab.click("Exact")
+  toss_at(tab, 2400, "Call heads")
+  expect shown_tally(tab) == "Heads 1, Tails 0, Edge 0, 3.1% charted"
+
+  damaged = (tab.stored(:local, "journal") else "").replace("shaky", "clumsy")
+  tab.store(:local, "journal", damaged)
+  tab.reload()
+  expect shown_notice(tab) == one_toss_lost and shown_streak(tab) == "1/3"
+  expect shown_tally(tab) == "Heads 1, Tails 0, Edge 0, 4.9% charted"
+
+  toss_handful(tab, "Wild")
+  expect shown_notice(tab) == "" and tab.stored(:local, "journal.unread") == damaged
+  expect saved_tosses(tab) == ["felt 2400 2000 heads", "felt 2400 2000 heads wild"]
+}
+
+test "a handful reaches another window, even while its coin is in the air, and either can erase it" {
+  set_time_limit(2m)
+  (first, second) = (open_game(), open_game())
+  second.click("Toss")
+  toss_handful(first, "Shaky")
+  wait(3s)
+  expect saved_tosses(first) == ["felt 2400 2000 heads shaky", "felt 2400 2000 heads"]
+  expect shown_handful(first).starts_with("121 coins") and shown_verdict(second)[0] == "Heads"
+  for tab in [first, second] {
+    expect shown_tally(tab) == "Heads 1, Tails 0, Edge 0, 3.1% charted"
+  }
+
+  second.click("Start over")
+  second.click("Erase")
+  wait(100ms)
+  expect shown_handful(first) == "" and first.is_disabled("Start over")
+  toss_at(second, 2400, "Call heads")
+  expect shown_tally(second) == "Heads 1, Tails 0, Edge 0, 4.9% charted"
+}
+
+test "when storage is full, a handful still shows, and its ground is still seen" {
+  tab = open_game()
+  tab.set_storage_full(true)
+  toss_handful(tab, "Shaky")
+  wait(100ms)
+  expect shown_handful(tab).starts_with("121 coins")
+  tab.click("Exact")
+  toss_at(tab, 2400, "Call heads")
+  expect shown_tally(tab) == "Heads 1, Tails 0, Edge 0, 3.1% charted"
 }

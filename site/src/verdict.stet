@@ -1,6 +1,7 @@
 // What the player is told when the coin has come to rest.
 import ./coin { Face }
 import ./goals { winning_launch }
+import ./handful { Tray }
 import ./journal { Entry, Journal }
 import ./patch { percent_charted }
 
@@ -41,4 +42,9 @@ fn remark_on_call(entry: Entry, journal: Journal) -> Text {
   streak = if entry.is_blind and entry.streak > 1 { ", {entry.streak} in a row" } else { "" }
   percent = if is_slight { "under 0.1" } else { gain.to_fixed(1) }
   "Called it{streak}! You charted {percent}% of the map."
+}
+
+pub fn remark_on_handful(tray: Tray) -> Text {
+  call = tray.handful.call else return "You made no call."
+  "{tray.counts().showing(call)} matched your call of {call.name}."
 }
