@@ -74,6 +74,51 @@ h1 { font-size: 1.85rem; color: var(--chalk) }
 
 .save-notice { position: absolute; z-index: 2; inset: 0.5rem 0.5rem auto; margin: 0 }
 
+/* A handful's tray shares the stage with its verdict and the buttons. */
+.scattered {
+  display: grid;
+  grid-template: "tray verdict" minmax(0, 1fr) "tray buttons" auto / minmax(0, 1fr) 11.5rem;
+  gap: 0.3rem 0.5rem;
+  padding: 0.5rem;
+}
+.scattered .verdict { grid-area: verdict; position: relative; inset: auto; align-self: center }
+.scattered .verdict strong { font-size: 1.9rem }
+.scattered .verdict p { margin-block: 0.5rem }
+.scattered .counts { flex-direction: column; width: fit-content; margin: 0.4rem auto 0 }
+.scattered .stage-buttons { grid-area: buttons; position: relative; inset: auto; justify-self: end }
+
+.tray-space { grid-area: tray; position: relative; container-type: size; display: grid; place-content: center }
+.tray {
+  display: grid;
+  grid-template: repeat(11, minmax(0, 1fr)) / repeat(11, minmax(0, 1fr));
+  width: 100cqmin;
+  height: 100cqmin;
+  padding: 1.2cqmin;
+  border: 1px solid rgb(236 230 218 / 0.25);
+  border-radius: 10px;
+  background: rgb(14 17 22 / 0.72);
+}
+.tray button { display: grid; place-items: center; min-width: 0; min-height: 0; border-radius: 15% }
+.tray button:hover, .tray button:focus-visible { outline: 2px solid var(--mint); outline-offset: -1px }
+.tray button span {
+  display: grid;
+  place-content: center;
+  width: 7.8cqmin;
+  height: 7.8cqmin;
+  border-radius: 50%;
+  background: var(--face);
+  box-shadow: inset 0 0 0 0.4cqmin rgb(255 255 255 / 0.3);
+  font: 700 4.4cqmin/1 var(--font-sans);
+  color: white;
+}
+.tray .face-heads span { color: var(--night) }
+.tray .face-edge span {
+  width: 2cqmin;
+  border-radius: 0.5cqmin;
+  background: repeating-linear-gradient(var(--face) 0 2px, #b6bdc7 2px 3px);
+  box-shadow: 0 0 2cqmin rgb(255 255 255 / 0.7);
+}
+
 /* Rays of light around a coin that's standing. */
 .triumph::before {
   content: "";
@@ -198,8 +243,20 @@ dialog.help { width: 40rem }
   main { grid-template-columns: minmax(0, 1fr); max-width: 40rem; padding-inline: 0.9rem }
   main > header { align-items: start }
   h1 { font-size: 1.45rem }
-  .stage { min-height: min(66vw, 22rem) }
+  /* It always has room for a tray, so no control moves when one comes or goes. */
+  .stage { min-height: min(96vw, 24rem) }
   .key { order: 1; flex-basis: 100% }
   .verdict { top: 0.3rem; font-size: 0.8rem; line-height: 1.25 }
   .verdict strong { font-size: 1.6rem }
+}
+
+/* On a phone, the verdict goes over the tray. */
+
+@media (width < 34rem) {
+  .scattered { grid-template: "verdict verdict" auto "tray buttons" minmax(0, 1fr) / minmax(0, 1fr) auto; gap: 0.3rem }
+  .scattered .verdict { display: flex; flex-wrap: wrap; align-items: center; justify-content: center; gap: 0.1rem 0.7rem }
+  .scattered .verdict strong { font-size: 1.1rem }
+  .scattered .verdict p { margin: 0 }
+  .scattered .counts { flex-direction: row; gap: 0.6rem; margin: 0 }
+  .scattered .stage-buttons { flex-direction: column; align-self: end }
 }

@@ -13,6 +13,7 @@ import ./map/map { MapPanel }
 import ./map/viewport
 import ./saving
 import ./stage/stage { Stage }
+import ./stage/tray { TrayOfCoins }
 import ./verdict { remark_on_handful }
 
 claim before saving.erase() { dialog.confirm returned true }
@@ -59,8 +60,15 @@ view Page() {
       </button>
     </header>
     <section class="tossing" aria-label="The toss">
-      <div class="stage" class.triumph={game.phase is :landed(verdict) and verdict.face == :edge}>
+      // When a picked coin goes, the focus falls to the stage.
+      <div
+        class="stage"
+        tabindex="-1"
+        class.scattered={game.tray is not none}
+        class.triumph={game.phase is :landed(verdict) and verdict.face == :edge}
+      >
         <Stage/>
+        if game.tray is some(tray) { <TrayOfCoins key={tray.handful} tray={tray}/> }
         <StageButtons/>
         <Result/>
         <SaveNotice/>
@@ -115,6 +123,7 @@ view Result() {
         }
       </ul>
       <p>{remark_on_handful(tray)}</p>
+      <small>"Pick a coin to aim at it."</small>
     }
   </div>
 }

@@ -55,7 +55,7 @@ view Medal(surface: Surface) {
       data-tip="Set it up again: {launch.describe()}"
       on.click={
         game.choose_surface(surface)
-        game.aim(launch)
+        game.aim_exactly(launch)
       }
     >
       {surface.title}

@@ -69,6 +69,14 @@ pub fn choose_hand(chosen: Hand?) {
   @hand = chosen
 }
 
+// Sets up a single toss of these settings.
+pub fn aim_exactly(chosen: Launch) {
+  claim @launch == chosen and @hand is none
+
+  aim(chosen)
+  choose_hand(none)
+}
+
 pub fn toggle_slow_motion() { @is_slow_motion = not @is_slow_motion }
 
 // A toss that's under way lands first, as it was thrown and called, so a call can't be taken back.

@@ -33,6 +33,11 @@ pub fn draw_scene(
   draw_coin(pen, camera, coin, faces)
 }
 
+// The table from close up, for a tray to lie on.
+pub fn draw_bare_table(pen: Pen, size: Vec2<F64>, toss: Toss, tile: OffscreenCanvas) {
+  draw_table(pen, Camera.following(toss, end_time(toss), size), tile)
+}
+
 fn draw_table(pen: Pen, camera: Camera, tile: OffscreenCanvas) {
   pattern = pen.create_pattern(tile, "repeat") else return
   unit = tile_meters / tile_pixels
