@@ -2,8 +2,9 @@
 import browser
 import math { tau }
 import vectors { Vec2, vec2 }
-import ../colors { chalk, mint, night }
+import ../colors { Color, chalk, mint, night }
 import ../drawing { Pen, trace_circle, trace_line }
+import ../handful { Hand, Handful, Tray }
 import ../journal { Entry }
 import ../launch { Launch }
 import ../patch { Patch }
@@ -68,6 +69,47 @@ pub fn Sheet.draw_dots(self, entries: [Entry]) {
       @pen.fill()
     }
   }
+}
+
+// The ground that handfuls have shown. It's one path, so a repeated outline gets no brighter.
+pub fn Sheet.draw_seen(self, handfuls: [Handful]) {
+  @pen.begin_path()
+  for handful in handfuls { @trace_reach(handful.aim, handful.hand) }
+  @pen.line_width = 1
+  @pen.stroke_style = chalk.css(0.4)
+  @pen.stroke()
+}
+
+pub fn Sheet.draw_reach(self, aim: Launch, hand: Hand) {
+  @pen.begin_path()
+  @trace_reach(aim, hand)
+  for (width, color) in [(3.5, night), (1.5, mint)] {
+    @pen.line_width = width
+    @pen.stroke_style = color.css()
+    @pen.stroke()
+  }
+}
+
+// Each setting has a square, so the outline is half a step outside the outermost coins.
+fn Sheet.trace_reach(self, aim: Launch, hand: Hand) {
+  side = @length(2 * hand.reach() + 1)
+  corner = @place(aim.speed, aim.spin) - side / 2.0
+  @pen.rect(corner.x, corner.y, side, side)
+}
+
+// Marks are square, where dots are round. All their dark borders go first, since the marks may be
+// too close together to have one each.
+pub fn Sheet.draw_marks(self, tray: Tray) {
+  side = (0.6 * @length(tray.handful.hand.gap)).clamp(1.5, 9.0)
+  coins = tray.slots.filter_map(slot => slot)
+  for coin in coins { @fill_square(coin.launch, side + 2.0, night) }
+  for coin in coins { @fill_square(coin.launch, side, colors.of_face(coin.face)) }
+}
+
+fn Sheet.fill_square(self, middle: Launch, side: F64, color: Color) {
+  corner = @place(middle.speed, middle.spin) - side / 2.0
+  @pen.fill_style = color.css()
+  @pen.fill_rect(corner.x, corner.y, side, side)
 }
 
 // The crosshair has a dark outline, so that it shows on any stripe.

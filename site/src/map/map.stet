@@ -14,6 +14,7 @@ import ./viewport
 const opening_ms = 700.0
 
 live dots = saving.journal.entries_on(game.surface)
+live handfuls = saving.journal.handfuls().filter(handful => handful.surface == game.surface)
 live percent = percent_charted(charting.patches)
 
 // How far the newest patch has opened, from 0 to 1.
@@ -57,7 +58,7 @@ pub view MapPanel() {
     <div class="plot">
       <div class="frame">
         <MapCanvas/>
-        if @dots.is_empty() {
+        if @dots.is_empty() and @handfuls.is_empty() and game.hand is none {
           <p class="unexplored">
             <strong>"A pattern is hiding here."</strong>
             "Every point is one exact toss. Call one right to uncover the map around it."
@@ -100,15 +101,26 @@ view MapCanvas() {
   var size = vec2(0.0, 0.0)
 
   task paint {
-    restart on @size, viewport.region, @dots, game.launch, charting.chart, @opened
+    restart on @size,
+      viewport.region,
+      @dots,
+      game.launch,
+      charting.chart,
+      @opened,
+      @handfuls,
+      game.hand,
+      game.tray
 
     await next_draw()
     pen = fresh_pen(document.element("canvas#map"), @size) else return
     sheet = Sheet { pen, region: viewport.region, pixels: @size.x }
     sheet.draw_grid()
     sheet.draw_patches(charting.patches, @opened, charting.chart)
+    sheet.draw_seen(@handfuls)
     sheet.draw_dots(@dots)
     sheet.draw_aim(game.launch)
+    if game.hand is some(hand) { sheet.draw_reach(game.launch, hand) }
+    if game.tray is some(tray) { sheet.draw_marks(tray) }
   }
 
   <canvas
