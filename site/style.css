@@ -17,7 +17,7 @@
 
 main {
   display: grid;
-  grid-template-columns: minmax(0, 1fr) clamp(26rem, 100dvh - 13.5rem, 52%);
+  grid-template-columns: minmax(0, 1fr) clamp(26rem, 100dvh - 15.75rem, 52%);
   gap: 0.9rem 1.75rem;
   max-width: 96rem;
   margin-inline: auto;
@@ -209,6 +209,10 @@ h1 { font-size: 1.85rem; color: var(--chalk) }
 .challenges .badge { margin-inline-start: 0.4rem }
 .challenges .final { flex-basis: 22rem; border-color: rgb(236 230 218 / 0.4) }
 .challenges .met { background: rgb(126 240 200 / 0.06) }
+.feats { margin-top: -0.4rem }
+.feats li { flex-basis: 17rem; padding-block: 0.25rem }
+.feats li > div { display: flex; flex-wrap: wrap; align-items: center; gap: 0 0.5rem; min-height: 1.5rem }
+.feats .badge { margin: 0 }
 .mark { display: flex; color: var(--muted-foreground) }
 .met .mark { color: var(--mint) }
 
@@ -245,6 +249,9 @@ dialog.help { width: 40rem }
   h1 { font-size: 1.45rem }
   /* It always has room for a tray, so no control moves when one comes or goes. */
   .stage { min-height: min(96vw, 24rem) }
+  .feats li { padding-block: 0.5rem }
+  .feats small { flex-basis: 100% }
+  .unexplored { top: 8% }
   .key { order: 1; flex-basis: 100% }
   .verdict { top: 0.3rem; font-size: 0.8rem; line-height: 1.25 }
   .verdict strong { font-size: 1.6rem }

@@ -1,14 +1,19 @@
-// The row of challenges, with a medal for an edge on each surface.
+// The challenges, with a medal for an edge on each surface, and then those that take a handful.
 import icons { Icon }
+import ./feats { Feat, edges_wanted }
 import ./game
 import ./goals { Goal, winning_launch }
 import ./launch { Surface }
 import ./saving
+import ./scoring
 
 pub view Challenges() {
   <ol class="challenges" aria-label="Challenges">
     for goal in Goal.all { <Challenge goal={goal}/> }
     <FinalChallenge/>
+  </ol>
+  <ol class="challenges feats" aria-label="Challenges for a handful">
+    for feat in Feat.all { <HandfulChallenge feat={feat}/> }
   </ol>
 }
 
@@ -23,6 +28,24 @@ view Challenge(goal: Goal) {
         <span class="badge">{progress}</span>
       }
       <small>{goal.hint}</small>
+    </div>
+  </li>
+}
+
+view HandfulChallenge(feat: Feat) {
+  live is_won = scoring.book.is_won(feat, scoring.handfuls)
+  live is_counting = scoring.handfuls.any(handful => scoring.book.awaits(feat, handful))
+
+  <li class.met={@is_won}>
+    <Tick is_met={@is_won}/>
+    <div>
+      <strong>{feat.title}</strong>
+      if not @is_won and @is_counting {
+        <span class="badge">"Counting…"</span>
+      } else if not @is_won and feat == :safe_edge {
+        <span class="badge">"{scoring.book.most_edges(scoring.handfuls)}/{edges_wanted}"</span>
+      }
+      <small>{feat.hint}</small>
     </div>
   </li>
 }

@@ -1,5 +1,8 @@
 import test_tabs { BrowserTab, css, wait }
-import ./helpers { open_game, shown_settings, shown_verdict, toss_at, toss_quickly }
+import ./helpers {
+  aim_at, open_game, shown_handful, shown_settings, shown_verdict, toss_at, toss_handful,
+  toss_quickly,
+}
 
 with test_tabs
 
@@ -9,16 +12,16 @@ fn met(tab: BrowserTab) -> List<Text> { tab.texts(css(".met strong")) }
 test "the challenges are ticked off as they're met" {
   set_time_limit(2m)
   tab = open_game()
-  expect met(tab).is_empty() and tab.texts(css(".badge")) == ["0/3", "0%"]
+  expect met(tab).is_empty() and tab.texts(css(".badge")) == ["0/3", "0%", "0/61"]
   toss_at(tab, 2500, "Call heads")
   toss_at(tab, 1600, "Call heads")
-  expect met(tab) == ["Call a toss"] and tab.texts(css(".badge")) == ["2/3", "11%"]
+  expect met(tab) == ["Call a toss"] and tab.texts(css(".badge")) == ["2/3", "11%", "0/61"]
   toss_quickly(tab)
   expect met(tab) == ["Call a toss", "Repeat a toss"]
 
   tab.type(css("input[aria-label=Spin]"), "3400")
   toss_at(tab, 1600, "Call tails")
-  expect met(tab).size == 3 and tab.texts(css(".badge")) == ["21%"]
+  expect met(tab).size == 3 and tab.texts(css(".badge")) == ["21%", "0/61"]
   tab.type(css("input[aria-label=Spin]"), "2000")
   toss_at(tab, 4000, "Call tails")
   expect shown_verdict(tab)[1] == "Called it, 4 in a row! You charted 6.3% of the map."
@@ -44,4 +47,80 @@ test "an edge wins its surface's medal once it's at rest, and the medal sets tha
   tab.click("Spin up")
   tab.click("Set up your edge on stone")
   expect shown_settings(tab) == "2.562 2000" and tab.is_visible("Stone map")
+}
+
+fn feat_badges(tab: BrowserTab) -> List<Text> { tab.texts(css(".feats .badge")) }
+
+test "the shake is beaten by a whole handful on stone, all as called" {
+  set_time_limit(2m)
+  tab = open_game()
+  aim_at(tab, 1600, 2000)
+  toss_handful(tab, "Shaky")
+  expect shown_handful(tab)
+    == "121 coins, Heads 121, Tails 0, Edge 0, 121 matched your call of heads."
+  for label in ["Stone", "Call tails"] { tab.click(label) }
+  aim_at(tab, 800, 800)
+  tab.press("f")
+  expect shown_handful(tab) == "36 coins, Heads 0, Tails 36, Edge 0, 36 matched your call of tails."
+
+  aim_at(tab, 1419, 1597)
+  for (call, remark) in [
+    ("Call heads", "0 matched your call of heads."),
+    ("No call", "You made no call."),
+    ("Call tails", "121 matched your call of tails. That wins “Beat the shake”!"),
+  ] {
+    expect met(tab).is_empty()
+    tab.click(call)
+    tab.press("f")
+    expect shown_handful(tab) == "121 coins, Heads 0, Tails 121, Edge 0, {remark}"
+  }
+
+  expect met(tab) == ["Beat the shake"]
+  tab.reload()
+  wait(100ms)
+  expect met(tab) == ["Beat the shake"]
+}
+
+test "a fair handful wins in every window" {
+  set_time_limit(2m)
+  (tab, other) = (open_game(), open_game())
+  aim_at(tab, 3000, 3000)
+  toss_handful(tab, "Wild")
+  expect shown_handful(tab)
+    == "121 coins, Heads 60, Tails 59, Edge 2, 60 matched your call of heads. That wins “Make it fair”!"
+  wait(100ms)
+  expect met(tab) == ["Make it fair"] and met(other) == ["Make it fair"]
+}
+
+test "a safe edge shows its best count until it's won, lasts until starting over, and is no medal" {
+  set_time_limit(2m)
+  tab = open_game()
+  aim_at(tab, 1350, 872)
+  toss_handful(tab, "Steady")
+  expect feat_badges(tab) == ["0/61"]
+  tab.click("Call edge")
+  for speed in [2319, 2400] {
+    aim_at(tab, speed, 2000)
+    tab.press("f")
+    expect feat_badges(tab) == ["37/61"]
+  }
+
+  tab.reload()
+  wait(100ms)
+  expect feat_badges(tab) == ["37/61"] and met(tab).is_empty()
+
+  aim_at(tab, 1350, 872)
+  tab.click("Call edge")
+  toss_handful(tab, "Steady")
+  expect shown_handful(tab)
+    == "121 coins, Heads 59, Tails 0, Edge 62, 62 matched your call of edge. That wins “Find a safe edge”!"
+  for _ in 0..2 {
+    expect met(tab) == ["Find a safe edge"] and feat_badges(tab).is_empty()
+    expect tab.count(css(".won")) == 0
+    tab.reload()
+    wait(100ms)
+  }
+
+  for label in ["Start over", "Erase"] { tab.click(label) }
+  expect met(tab).is_empty() and feat_badges(tab) == ["0/61"]
 }

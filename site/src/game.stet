@@ -7,6 +7,7 @@ import ./knocks
 import ./launch { Launch, Surface }
 import ./replay
 import ./saving
+import ./scoring
 import ./toss { Toss }
 import ./verdict { Verdict }
 
@@ -112,7 +113,9 @@ pub fn toss_or_skip() {
 
 fn scatter(hand: Hand) {
   handful = Handful { surface: @surface, aim: @launch, hand, call: @call }
-  @phase = :scattered(Tray(handful))
+  landed = Tray(handful)
+  scoring.add(landed)
+  @phase = :scattered(landed)
   saving.record(:handful(handful))
 }
 

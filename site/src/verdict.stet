@@ -1,5 +1,6 @@
 // What the player is told when the coin has come to rest.
 import ./coin { Face }
+import ./feats { Feat }
 import ./goals { winning_launch }
 import ./handful { Tray }
 import ./journal { Entry, Journal }
@@ -45,6 +46,13 @@ fn remark_on_call(entry: Entry, journal: Journal) -> Text {
 }
 
 pub fn remark_on_handful(tray: Tray) -> Text {
-  call = tray.handful.call else return "You made no call."
-  "{tray.counts().showing(call)} matched your call of {call.name}."
+  counts = tray.counts()
+  on_call = if tray.handful.call is some(call) {
+    "{counts.showing(call)} matched your call of {call.name}."
+  } else {
+    "You made no call."
+  }
+
+  feat = Feat.all.first_where(it => it.is_won_by(tray.handful, counts)) else return on_call
+  "{on_call} That wins “{feat.title}”!"
 }
