@@ -42,7 +42,7 @@ h1 { font-size: 1.85rem; color: var(--chalk) }
 
 /* The stage */
 
-.tossing { display: flex; flex-direction: column; gap: 0.75rem }
+.tossing { display: flex; flex-direction: column; gap: 0.75rem; container-type: inline-size }
 .stage {
   position: relative;
   flex: 1;
@@ -114,6 +114,7 @@ h1 { font-size: 1.85rem; color: var(--chalk) }
 .tray .face-heads span { color: var(--night) }
 .tray .face-edge span {
   width: 2cqmin;
+  height: 6.8cqmin;
   border-radius: 0.5cqmin;
   background: repeating-linear-gradient(var(--face) 0 2px, #b6bdc7 2px 3px);
   box-shadow: 0 0 2cqmin rgb(255 255 255 / 0.7);
@@ -247,8 +248,7 @@ dialog.help { width: 40rem }
   main { grid-template-columns: minmax(0, 1fr); max-width: 40rem; padding-inline: 0.9rem }
   main > header { align-items: start }
   h1 { font-size: 1.45rem }
-  /* It always has room for a tray, so no control moves when one comes or goes. */
-  .stage { min-height: min(96vw, 24rem) }
+  .stage { min-height: min(66vw, 22rem) }
   .feats li { padding-block: 0.5rem }
   .feats small { flex-basis: 100% }
   .unexplored { top: 8% }
@@ -257,11 +257,14 @@ dialog.help { width: 40rem }
   .verdict strong { font-size: 1.6rem }
 }
 
-/* On a phone, the verdict goes over the tray. */
+/* On a narrow stage, the verdict goes above the tray. There's always room for both, so no control
+   moves when they come or go. */
 
-@media (width < 34rem) {
+@container (width < 30rem) {
+  .stage { min-height: min(112cqw, 22rem) }
   .scattered { grid-template: "verdict verdict" auto "tray buttons" minmax(0, 1fr) / minmax(0, 1fr) auto; gap: 0.3rem }
   .scattered .verdict { display: flex; flex-wrap: wrap; align-items: center; justify-content: center; gap: 0.1rem 0.7rem }
+  .scattered .verdict { font-size: 0.8rem; line-height: 1.25 }
   .scattered .verdict strong { font-size: 1.1rem }
   .scattered .verdict p { margin: 0 }
   .scattered .counts { flex-direction: row; gap: 0.6rem; margin: 0 }

@@ -1,5 +1,5 @@
-import test_tabs { css, role }
-import ./helpers { open_game, shown_tally, shown_verdict, toss_at }
+import test_tabs { BrowserTab, css, role }
+import ./helpers { aim_at, open_game, shown_tally, shown_verdict, toss_at, toss_handful }
 
 with test_tabs
 
@@ -42,6 +42,7 @@ test "the help opens and closes, and no key tosses the coin behind it" {
   tab = open_game()
   tab.click("How it works")
   expect tab.has_text(role(:dialog), "Nothing here is random.")
+  expect tab.has_text(role(:dialog), "That's why real tosses look random.")
   tab.press("f")
   tab.click("Close")
   expect tab.count(role(:dialog)) == 0 and tab.texts(css(".toss")) == ["Toss"]
@@ -55,6 +56,37 @@ test "the page fits a phone and a tablet" {
     expect not tab.overflows_horizontally(css("html"))
     expect tab.bounding_box(css("#map")).width > 240.0
   }
+}
+
+fn are_apart(tab: BrowserTab, first: Str, second: Str) -> Bool {
+  (a, b) = (tab.bounding_box(css(first)), tab.bounding_box(css(second)))
+  a.x + a.width <= b.x or b.x + b.width <= a.x or a.y + a.height <= b.y or b.y + b.height <= a.y
+}
+
+// This handful wins a challenge, so it has a long verdict.
+test "a tray has room at any width, overlaps nothing, and moves no control" {
+  set_time_limit(2m)
+  tab = open_game()
+  aim_at(tab, 1350, 872)
+  tab.click("Call edge")
+  for width in [340, 390, 560, 920, 1280] {
+    tab.resize(width, 800)
+    tab.click("Exact")
+    stage = tab.bounding_box(css(".stage"))
+    toss_handful(tab, "Steady")
+    expect tab.bounding_box(css(".stage")).height == stage.height
+    expect not tab.overflows_horizontally(css("html"))
+    expect (width, tab.bounding_box(css("#coin-60")).width > 19.0) == (width, true)
+    expect are_apart(tab, ".tray", ".verdict") and are_apart(tab, ".tray", ".stage-buttons")
+    expect are_apart(tab, ".verdict", ".stage-buttons")
+  }
+}
+
+test "the whole page fits 1280 by 800, with a tray on the stage" {
+  tab = open_game()
+  tab.resize(1280, 800)
+  toss_handful(tab, "Wild")
+  expect tab.bounding_box(css("main")).height <= 800.0
 }
 
 test "random use doesn't break the page" {

@@ -6,7 +6,7 @@ pub const edges_wanted = 61
 pub table Feat | title: Str         | hint: Str {
   shake        | "Beat the shake"   | "Shaky on stone, all 121 as called."
   fair         | "Make it fair"     | "Wild, with heads within 1 of tails."
-  safe_edge    | "Find a safe edge" | "Steady, and call edge."
+  safe_edge    | "Find a safe edge" | "Steady, 61 edges as called."
 }
 
 // Whether a handful is thrown as this challenge asks, which can be told without tossing its coins.

@@ -45,4 +45,17 @@ view Explanation() {
     "Click the map or use its arrow keys to aim, scroll or pinch to zoom, and drag to move. Look for "
     "white near the borders of the stripes. An edge counts only once the coin is at rest."
   </p>
+  <p>
+    <strong>"No real hand is exact. "</strong>
+    "A Steady, Shaky or Wild hand tosses 121 coins around your aim, with neighbors 1, 10 or 60 steps "
+    "apart. A step is 0.001 m/s or 1°/s. Every coin still lands exactly as its settings say. But a "
+    "wild hand strays across whole stripes, so it gets heads and tails about equally often, and "
+    "you can't tell which is coming. That's why real tosses look random."
+  </p>
+  <p>
+    <strong>"A handful is only a look. "</strong>
+    "It earns no dot, patch or medal, and its rectangle is no longer new ground. Pick a coin from the "
+    "tray to aim at it exactly. The three challenges for a handful each need all 121 coins, so keep "
+    "it inside the map."
+  </p>
 }
