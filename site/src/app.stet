@@ -19,11 +19,13 @@ import ./verdict { remark_on_handful }
 claim before saving.erase() { dialog.confirm returned true }
 
 // No toss is recorded but the one that's in the air, as it was thrown and called, and no handful
-// but the one that's in the tray.
+// but the one that's set up.
 claim before saving.record(throw) {
   match throw {
     :single(attempt) => game.phase is :tumbling(thrown, _) and attempt == thrown
-    :handful(handful) => game.phase is :scattered(tray) and handful == tray.handful
+    :handful(handful) => game.phase is not :tumbling(_, _)
+      and game.hand == some(handful.hand)
+      and (handful.surface, handful.aim, handful.call) == (game.surface, game.launch, game.call)
   }
 }
 
@@ -113,12 +115,11 @@ view Result() {
       <p>{verdict.remark}</p>
     }
     if game.tray is some(tray) {
-      counts = tray.counts()
-      <strong>"{counts.thrown} coins"</strong>
+      <strong>"{tray.counts.thrown} coins"</strong>
       <ul class="counts">
         for face in Face.all {
           <li>
-            <span class="swatch face-{face.name}"></span>"{face.title} {counts.showing(face)}"
+            <span class="swatch face-{face.name}"></span>"{face.title} {tray.counts.showing(face)}"
           </li>
         }
       </ul>

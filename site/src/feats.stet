@@ -45,41 +45,52 @@ spec fn wins(feat: Feat, handful: Handful, counts: Counts) -> Bool {
   }
 }
 
-// The counts of the handfuls that have been tossed since the page opened, so that none is tossed
+// The trays of the handfuls that have been counted since the page opened, so that none is tossed
 // again for each look at the challenges.
-pub type Scorebook { counted: Map<Handful, Counts> }
-  claim every handful, counts in @counted { counts == counts_of(handful) }
+pub type Scorebook { trays: Map<Handful, Tray> }
+  claim every handful, tray in @trays { tray.handful == handful }
 
-fn counts_of(handful: Handful) -> Counts { Tray(handful).counts() }
-
-pub fn Scorebook.new() -> Scorebook { Scorebook { counted: Map() } }
+pub fn Scorebook.new() -> Scorebook { Scorebook { trays: Map() } }
 
 pub fn Scorebook.add(edit self, tray: Tray) {
-  claim @counted.has(tray.handful)
-  claim every handful, _ in old @counted { @counted.has(handful) }
+  claim @trays.has(tray.handful)
+  claim every handful, _ in old @trays { @trays.has(handful) }
 
-  @counted[tray.handful] = tray.counts()
+  @trays[tray.handful] = tray
 }
 
 // Whether this handful could change how a challenge stands, and hasn't been counted yet.
 pub fn Scorebook.awaits(self, feat: Feat, handful: Handful) -> Bool {
-  feat.admits(handful) and not @counted.has(handful)
+  feat.admits(handful) and not @trays.has(handful)
 }
 
 pub fn Scorebook.is_won(self, feat: Feat, handfuls: [Handful]) -> Bool {
-  // It takes one of the player's own handfuls, and once they're counted, none goes uncredited.
-  spec has_winner = any handful in handfuls { wins(feat, handful, counts_of(handful)) }
-  claim if result { has_winner }
-  claim if has_winner and not handfuls.any(handful => @awaits(feat, handful)) { result }
+  // It takes one of the player's own handfuls.
+  claim if result {
+    any handful in handfuls {
+      @trays.get(handful) is some(tray) and wins(feat, handful, tray.counts)
+    }
+  }
 
-  handfuls.any(handful => @counted.get(handful) is some(counts) and feat.is_won_by(handful, counts))
+  // Once a handful isn't awaited, it doesn't go uncredited.
+  claim every tray: Tray {
+    if handfuls.has(tray.handful)
+        and not @awaits(feat, tray.handful)
+        and wins(feat, tray.handful, tray.counts) {
+      result
+    }
+  }
+
+  handfuls.any(
+    handful => @trays.get(handful) is some(tray) and feat.is_won_by(handful, tray.counts)
+  )
 }
 
 // The nearest that these handfuls have come to a safe edge.
 pub fn Scorebook.most_edges(self, handfuls: [Handful]) -> Size {
   var most: Size = 0
   for handful in handfuls {
-    counts = @counted.get(handful) else continue
+    counts = @trays.get(handful)?.counts else continue
     if Feat.safe_edge.admits(handful) and counts.thrown == full_count {
       most = max(most, counts.edges)
     }

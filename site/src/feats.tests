@@ -40,6 +40,6 @@ test "only a whole Steady handful that's called edge counts toward a safe edge" 
 
   var book = Scorebook()
   for handful in others + [whole] { book.add(Tray(handful)) }
-  expect others[2..].any(handful => counts_of(handful).edges > 0)
+  expect others[2..].any(handful => Tray(handful).counts.edges > 0)
   expect book.most_edges(others) == 0 and book.most_edges(others + [whole]) == 37
 }

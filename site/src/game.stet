@@ -72,8 +72,6 @@ pub fn choose_hand(chosen: Hand?) {
 
 // Sets up a single toss of these settings.
 pub fn aim_exactly(chosen: Launch) {
-  claim @launch == chosen and @hand is none
-
   aim(chosen)
   choose_hand(none)
 }
@@ -112,11 +110,14 @@ pub fn toss_or_skip() {
 }
 
 fn scatter(hand: Hand) {
+  claim @phase is :scattered(shown)
+    and shown.handful == Handful { surface: old @surface, aim: old @launch, hand, call: old @call }
+
   handful = Handful { surface: @surface, aim: @launch, hand, call: @call }
   landed = Tray(handful)
   scoring.add(landed)
-  @phase = :scattered(landed)
   saving.record(:handful(handful))
+  @phase = :scattered(landed)
 }
 
 // Another window may start over, and the tray would then show ground that counts as new.

@@ -50,9 +50,17 @@ pub data Landing { launch: Launch, face: Face }
 
 // A handful as it came to rest. The slots run row by row from the top left, as on the map, and one
 // whose settings are out of range is empty.
-pub type Tray { pub readonly handful: Handful, pub readonly slots: List<Landing?> }
+pub type Tray {
+  pub readonly handful: Handful,
+  pub readonly slots: List<Landing?>,
+  pub readonly counts: Counts,
+}
   claim @slots.size == 121
   claim every i, slot in @slots { @handful.fills(i, slot) }
+  claim @counts.thrown == @slots.count(slot => slot is not none)
+  claim @counts.heads == @slots.count(slot => slot?.face == some(:heads))
+  claim @counts.tails == @slots.count(slot => slot?.face == some(:tails))
+  claim @counts.edges == @slots.count(slot => slot?.face == some(:edge))
 
 // A coin has its own place's settings, and lands as a single toss of them would.
 spec fn Handful.fills(self, index: Int, slot: Landing?) -> Bool {
@@ -69,7 +77,9 @@ spec fn Handful.fills(self, index: Int, slot: Landing?) -> Bool {
 pub fn Tray.new(handful: Handful) -> Tray {
   claim result.handful == handful
 
-  Tray { handful, slots: List.filled_by(full_count, index => handful.landing_at(index)) }
+  slots = List.filled_by(full_count, index => handful.landing_at(index))
+  counts = count_coins(slots)
+  Tray { handful, slots, counts }
 }
 
 fn Handful.landing_at(self, index: Int) -> Landing? {
@@ -83,7 +93,7 @@ fn Handful.landing_at(self, index: Int) -> Landing? {
 
 pub proof fn same_handful_same_tray(first: Tray, second: Tray) {
   require first.handful == second.handful
-  claim first.slots == second.slots
+  claim first == second
 }
 
 // No coin gives away ground outside its handful's rectangle.
@@ -95,12 +105,12 @@ pub proof fn shows_only_its_rectangle(tray: Tray) {
 
 pub data Counts { thrown: Size, heads: Size, tails: Size, edges: Size }
 
-pub fn Tray.counts(self) -> Counts {
+fn count_coins(slots: [Landing?]) -> Counts {
   Counts {
-    thrown: @slots.count(slot => slot is not none),
-    heads: @slots.count(slot => slot?.face == some(:heads)),
-    tails: @slots.count(slot => slot?.face == some(:tails)),
-    edges: @slots.count(slot => slot?.face == some(:edge)),
+    thrown: slots.count(slot => slot is not none),
+    heads: slots.count(slot => slot?.face == some(:heads)),
+    tails: slots.count(slot => slot?.face == some(:tails)),
+    edges: slots.count(slot => slot?.face == some(:edge)),
   }
 }
 

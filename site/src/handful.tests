@@ -1,7 +1,7 @@
 import ./toss { Toss }
 
 fn counts_of(surface: Surface, hand: Hand, speed: Setting, spin: Setting) -> (Int, Int, Int, Int) {
-  counts = Tray(Handful { surface, aim: Launch { speed, spin }, hand, call: none }).counts()
+  counts = Tray(Handful { surface, aim: Launch { speed, spin }, hand, call: none }).counts
   (counts.thrown, counts.heads, counts.tails, counts.edges)
 }
 

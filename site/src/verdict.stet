@@ -46,13 +46,12 @@ fn remark_on_call(entry: Entry, journal: Journal) -> Text {
 }
 
 pub fn remark_on_handful(tray: Tray) -> Text {
-  counts = tray.counts()
   on_call = if tray.handful.call is some(call) {
-    "{counts.showing(call)} matched your call of {call.name}."
+    "{tray.counts.showing(call)} matched your call of {call.name}."
   } else {
     "You made no call."
   }
 
-  feat = Feat.all.first_where(it => it.is_won_by(tray.handful, counts)) else return on_call
+  feat = Feat.all.first_where(it => it.is_won_by(tray.handful, tray.counts)) else return on_call
   "{on_call} That wins “{feat.title}”!"
 }
