@@ -1,4 +1,4 @@
-import test_tabs { BrowserTab, css, wait }
+import test_tabs { BrowserTab, becomes_true, css, wait }
 import ./helpers {
   aim_at, open_game, shown_handful, shown_settings, shown_verdict, toss_at, toss_handful,
   toss_quickly,
@@ -123,4 +123,16 @@ test "a safe edge shows its best count until it's won, lasts until starting over
 
   for label in ["Start over", "Erase"] { tab.click(label) }
   expect met(tab).is_empty() and feat_badges(tab) == ["0/61"]
+}
+
+test "a hundred saved handfuls are counted while play goes on, and each of them counts" {
+  set_time_limit(2m)
+  entry = `{"surface":"felt","aim":{"speed":SPEED,"spin":2000},"hand":"steady","call":"edge"}`
+  entries = List.filled_by(100, i => entry.replace("SPEED", "{2319 + (99 - i) * 10}"))
+  tab = open_game()
+  tab.store(:local, "journal", `{"attempts":[` + entries.join(",") + "]}")
+  expect feat_badges(tab) == ["Counting…"]
+  toss_at(tab, 1200, "Call tails")
+  expect shown_verdict(tab) == ["Tails", "Called it! You charted 4.9% of the map."]
+  expect becomes_true(5s, () => feat_badges(tab) == ["37/61"])
 }
