@@ -17,7 +17,7 @@
 
 main {
   display: grid;
-  grid-template-columns: minmax(0, 1fr) clamp(26rem, 100dvh - 15.75rem, 52%);
+  grid-template-columns: minmax(0, 1fr) clamp(26rem, 100dvh - 17.25rem, 52%);
   gap: 0.9rem 1.75rem;
   max-width: 96rem;
   margin-inline: auto;
@@ -169,6 +169,19 @@ h1 { font-size: 1.85rem; color: var(--chalk) }
 .key { display: flex; gap: 0.9rem; margin: 0; padding: 0; list-style: none }
 .key li { display: flex; align-items: center; gap: 0.35rem; margin: 0 }
 
+/* It starts at the map's left side, and is as high whatever it says. */
+.readout {
+  height: 1.1rem;
+  margin: 0;
+  padding-inline-start: 3.2rem;
+  font-size: 0.875rem;
+  line-height: 1.1rem;
+  white-space: nowrap;
+  font-variant-numeric: tabular-nums;
+  color: var(--chalk);
+}
+.readout .swatch { margin-inline: 0.15rem 0.35rem }
+
 .plot { display: grid; grid-template: "spin frame" auto ". speed" 2.2rem / 3.2rem minmax(0, 1fr) }
 .frame { grid-area: frame; position: relative; aspect-ratio: 1; outline: 1px solid var(--border) }
 .frame canvas { position: absolute; inset: 0; width: 100%; height: 100%; cursor: crosshair; touch-action: none }
@@ -269,4 +282,14 @@ dialog.help { width: 40rem }
   .scattered .verdict p { margin: 0 }
   .scattered .counts { flex-direction: row; gap: 0.6rem; margin: 0 }
   .scattered .stage-buttons { flex-direction: column; align-self: end }
+}
+
+/* On a touch screen, the look makes text and buttons larger. They still have to fit 320 px. */
+
+@media (pointer: coarse) {
+  .dial .input > * { margin-inline: 0; padding-inline: 0.25rem }
+  @container (width < 21rem) {
+    .dial button { width: 2.25rem; min-width: 0 }
+    .choices .segmented button { padding-inline: 0.3rem }
+  }
 }

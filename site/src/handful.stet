@@ -91,6 +91,10 @@ fn Handful.landing_at(self, index: Int) -> Landing? {
   Landing { launch, face: outcome(@surface, launch) }
 }
 
+pub fn Tray.has_coin_at(self, surface: Surface, launch: Launch) -> Bool {
+  @handful.surface == surface and @slots.any(slot => slot?.launch == some(launch))
+}
+
 pub proof fn same_handful_same_tray(first: Tray, second: Tray) {
   require first.handful == second.handful
   claim first == second

@@ -183,6 +183,14 @@ pub fn Journal.streak(self) -> Size { @entries.last()?.streak else 0 }
 
 pub fn Journal.handfuls(self) -> List<Handful> { @throws.filter_map(throw => throw.as_handful()) }
 
+// Whether a launch has a dot, or is in a patch.
+pub fn Journal.has_uncovered(self, surface: Surface, launch: Launch) -> Bool {
+  @entries.any(entry => {
+    entry.attempt.surface == surface
+      and (entry.attempt.launch == launch or (entry.patch is some(patch) and patch.covers(launch)))
+  })
+}
+
 pub fn Journal.entries_on(self, surface: Surface) -> List<Entry> {
   // A map has a dot for each toss on its surface, and no others.
   claim result.size == @entries.count(entry => entry.attempt.surface == surface)

@@ -10,6 +10,7 @@ import ../saving
 import ../scoring
 import ./charting
 import ./layers { Sheet }
+import ./readout { Readout }
 import ./viewport
 
 const opening_ms = 700.0
@@ -56,6 +57,7 @@ pub view MapPanel() {
         />
       </div>
     </header>
+    <Readout/>
     <div class="plot">
       <div class="frame">
         <MapCanvas/>
