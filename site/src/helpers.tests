@@ -53,6 +53,11 @@ pub fn map_point(tab: BrowserTab, speed: Int, spin: Int) -> (F64, F64) {
   ((F64(speed) - 799.5) * pixels_a_step, (4000.5 - F64(spin)) * pixels_a_step)
 }
 
+pub fn point_to(tab: BrowserTab, speed: Int, spin: Int) {
+  (x, y) = map_point(tab, speed, spin)
+  tab.point_at(css("#map"), x, y)
+}
+
 pub fn map_shows(tab: BrowserTab, speed: Int, spin: Int) -> Text {
   (x, y) = map_point(tab, speed, spin)
   map_pixel(tab, x, y)

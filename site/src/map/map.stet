@@ -10,6 +10,7 @@ import ../saving
 import ../scoring
 import ./charting
 import ./layers { Sheet }
+import ./mouse
 import ./readout { Readout }
 import ./viewport
 
@@ -38,7 +39,7 @@ task open_new_patch {
 }
 
 pub view MapPanel() {
-  <section class="mapping" aria-label="The map">
+  <section class="mapping" aria-label="The map" on.mount={ResizeObserver(_ => mouse.measure_again()).observe(element)}>
     <header>
       <h2>"{game.surface.title} map"</h2>
       <ul class="key" aria-label="Your tosses on {game.surface.name}">
@@ -132,6 +133,8 @@ view MapCanvas() {
     role="application"
     aria-label="Map, aimed at {game.launch.describe()}. The arrow keys move the aim."
     on.mount={ResizeObserver(_ => @size = size_of(element)).observe(element)}
+    on.pointerenter={mouse.move(event)}
+    on.pointerleave={mouse.leave()}
     on.pointerdown={viewport.press(event)}
     on.pointermove={viewport.move(event)}
     on.pointerup={viewport.lift(event)}

@@ -2,8 +2,10 @@
 import ../game
 import ../saving
 import ./point { Point }
+import ./viewport
 
-live shown = Point.on(game.surface, game.launch, saving.journal, game.tray)
+live shown =
+  Point.on(game.surface, viewport.under_mouse else game.launch, saving.journal, game.tray)
 
 pub view Readout() {
   <p class="readout"><Words point={@shown}/></p>

@@ -1,11 +1,11 @@
 // Which part of the map is in view, and the gestures that move it or aim in it.
-import vectors { Vec2, vec2 }
 import extra/gestures { Motion }
 import extra/zoomable/zoom { Extent, Zoom }
 import ../game
 import ../launch { Launch, nearest_setting }
 import ../saving
 import ./layers { dot_radius }
+import ./mouse { Spot }
 import ./region { Region }
 
 pub const deepest_zoom = 64.0
@@ -20,21 +20,32 @@ pub live region = Region.shown_by(@view_zoom)
 
 var pointers = gestures.Pointers.new()
 
+live dots = saving.journal.entries_on(game.surface).map(entry => entry.attempt.launch)
+
+// What a click would aim at, while a mouse is over the map.
+pub live under_mouse: Launch? = mouse.spot.map(spot => pick(spot, @region, @dots))
+
+fn pick(spot: Spot, shown: Region, launches: [Launch]) -> Launch {
+  shown.pick(spot.at / spot.width, launches, dot_radius / spot.width)
+}
+
 pub fn press(event: PointerEvent) {
+  mouse.point(event)
   if event.button == main_button { @pointers.press(event) }
 }
 
 pub fn cancel(event: PointerEvent) { @pointers.cancel(event) }
 
 pub fn move(event: PointerEvent) {
+  mouse.move(event)
   if @pointers.move(event) is some(motion) { follow(motion, event.width) }
 }
 
 pub fn lift(event: PointerEvent) {
   is_tap = @pointers.lift(event)
   if not is_tap { return }
-  dots = saving.journal.entries_on(game.surface).map(entry => entry.attempt.launch)
-  game.aim(@region.pick(vec2(event.x, event.y) / event.width, dots, dot_radius / event.width))
+  game.aim(pick(Spot.of(event), @region, @dots))
+  mouse.point(event)
 }
 
 pub fn turn_wheel(event: PointerEvent) {
@@ -76,6 +87,9 @@ fn nudge_aim(across: F64, up: F64) {
     speed: nearest_setting(F64(game.launch.speed) + across * steps),
     spin: nearest_setting(F64(game.launch.spin) + up * steps),
   })
+
+  // At the map's side, the aim may not have changed.
+  mouse.set_aside()
 }
 
 task keep_aim_in_view {

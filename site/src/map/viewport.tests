@@ -1,12 +1,7 @@
 import test_tabs { BrowserTab, css }
-import ../helpers { map_point, open_game, shown_settings }
+import ../helpers { open_game, point_to, shown_settings }
 
 with test_tabs
-
-fn point_to(tab: BrowserTab, speed: Int, spin: Int) {
-  (x, y) = map_point(tab, speed, spin)
-  tab.point_at(css("#map"), x, y)
-}
 
 fn speed_ticks(tab: BrowserTab) -> Text { tab.texts(css(".speed-axis .tick")).join(" ") }
 
