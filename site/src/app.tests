@@ -43,6 +43,7 @@ test "the help opens and closes, and no key tosses the coin behind it" {
   tab.click("How it works")
   expect tab.has_text(role(:dialog), "Nothing here is random.")
   expect tab.has_text(role(:dialog), "That's why real tosses look random.")
+  expect tab.has_text(role(:dialog), "The readout above it gives the settings")
   tab.press("f")
   tab.click("Close")
   expect tab.count(role(:dialog)) == 0 and tab.texts(css(".toss")) == ["Toss"]

@@ -6,6 +6,7 @@ import ./coin { Face }
 import ./game
 import ./handful { Hand }
 import ./launch { Launch, Setting, Surface, highest_setting, lowest_setting, nearest_setting }
+import ./map/readout
 
 pub view Controls() {
   <div class="controls">
@@ -104,6 +105,7 @@ view Dial(name: Str, unit: Str, steps_a_unit: F64, setting: Setting, text: Str, 
       max={highest_setting}
       value={setting}
       on.input={on.set(value)}
+      on.keyup={if event.key.starts_with("Arrow") { readout.speak_aim() }}
     />
     <button
       class="icon ghost"

@@ -41,6 +41,12 @@ view Explanation() {
     "filled in, so a sliver can hide there. Zoom all the way in, and every square is a sample."
   </p>
   <p>
+    <strong>"Read the map. "</strong>
+    "The readout above it gives the settings under your mouse, or else those of your aim. Where "
+    "you've uncovered the face, it gives that too. A screen reader hears it when you aim with the "
+    "arrow keys."
+  </p>
+  <p>
     <strong>"Find an edge. "</strong>
     "Click the map or use its arrow keys to aim, scroll or pinch to zoom, and drag to move. Look for "
     "white near the borders of the stripes. An edge counts only once the coin is at rest."

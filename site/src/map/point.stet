@@ -15,3 +15,8 @@ pub fn Point.on(surface: Surface, launch: Launch, journal: Journal, tray: Tray?)
   // The chart won't do here, since its color between samples may be wrong.
   Point { launch, face: if is_uncovered { outcome(surface, launch) } else { none } }
 }
+
+pub fn Point.describe(self) -> Text {
+  face = @face else return @launch.describe()
+  "{@launch.describe()}: {face.title}"
+}

@@ -8,6 +8,9 @@ with test_tabs
 
 fn shown_readout(tab: BrowserTab) -> Text { tab.texts(css(".readout"))[0] }
 
+// What a screen reader is told.
+fn spoken_words(tab: BrowserTab) -> Text { tab.texts(css(".mapping [role=status]")).join("") }
+
 // The patch has a radius of 400, around 2.400 m/s and 2000°/s on felt.
 fn open_with_a_patch() -> BrowserTab {
   tab = open_game()
@@ -148,6 +151,7 @@ test "an arrow key makes the aim the point, until the mouse next moves" {
   for (speed, face) in [("2.320", "Edge"), ("2.321", "Edge"), ("2.322", "Heads")] {
     tab.press("right")
     expect shown_readout(tab) == "{speed} m/s, 2000°/s: {face}"
+    expect spoken_words(tab) == shown_readout(tab)
   }
 
   for _ in 0..3 { tab.press("left") }
@@ -173,6 +177,29 @@ test "a key in any control makes the aim the point too, and so does a finger" {
   tab.finger_down(css("#map"), 50.0, 50.0)
   tab.finger_move(css("#map"), 90.0, 50.0)
   expect shown_readout(tab) == "2.400 m/s, 2000°/s: Heads"
+}
+
+test "a screen reader is told of the arrow keys, and never of the mouse" {
+  set_time_limit(2m)
+  tab = open_with_a_patch()
+  point_to(tab, 2200, 1900)
+  expect spoken_words(tab) == ""
+  tab.press_in(css("#map"), "up")
+  expect spoken_words(tab) == "2.400 m/s, 2032°/s: Heads"
+  point_to(tab, 3500, 3500)
+  expect spoken_words(tab) == "2.400 m/s, 2032°/s: Heads"
+  click_in_place(tab)
+  expect spoken_words(tab) == ""
+
+  aim_at(tab, 2800, 2000)
+  tab.press_in(css("input[aria-label=Speed]"), "right")
+  expect spoken_words(tab) == "2.801 m/s, 2000°/s"
+  tab.press("left")
+  expect spoken_words(tab) == "2.800 m/s, 2000°/s: Tails"
+  for surface in ["Stone", "Felt"] {
+    tab.click(surface)
+    expect spoken_words(tab) == ""
+  }
 }
 
 // The mouse stays where it is, so the click's own event says what was really under it.
@@ -235,7 +262,7 @@ test "a press that slips, even off the map, aims at what the readout showed or n
 // These are measured from the top of the page, since a step may scroll it.
 fn layout(tab: BrowserTab) -> List<BoundingBox> {
   top = tab.bounding_box(css("main")).y
-  tab.bounding_boxes(css(".readout, #map, .controls, .mapping > *, .challenges"))
+  tab.bounding_boxes(css(".readout, #map, .controls, .mapping > :not(.sr-only), .challenges"))
     .map(box => BoundingBox { ..box, y: box.y - top })
 }
 

@@ -6,6 +6,7 @@ import ../launch { Launch, nearest_setting }
 import ../saving
 import ./layers { dot_radius }
 import ./mouse { Spot }
+import ./readout
 import ./region { Region }
 
 pub const deepest_zoom = 64.0
@@ -88,8 +89,7 @@ fn nudge_aim(across: F64, up: F64) {
     spin: nearest_setting(F64(game.launch.spin) + up * steps),
   })
 
-  // At the map's side, the aim may not have changed.
-  mouse.set_aside()
+  readout.speak_aim()
 }
 
 task keep_aim_in_view {
