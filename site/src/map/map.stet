@@ -39,7 +39,11 @@ task open_new_patch {
 }
 
 pub view MapPanel() {
-  <section class="mapping" aria-label="The map" on.mount={ResizeObserver(_ => mouse.measure_again()).observe(element)}>
+  <section
+    class="mapping"
+    aria-label="The map"
+    on.mount={ResizeObserver(_ => mouse.measure_again()).observe(element)}
+  >
     <header>
       <h2>"{game.surface.title} map"</h2>
       <ul class="key" aria-label="Your tosses on {game.surface.name}">

@@ -36,8 +36,11 @@ pub fn move(event: PointerEvent) {
 
 pub fn point(event: PointerEvent) {
   if event.touch or event.pen { return set_aside() }
-  @hover =
-    Hover { in_window: vec2(event.client_x, event.client_y), spot: Spot.of(event), aim: game.launch }
+  @hover = Hover {
+    in_window: vec2(event.client_x, event.client_y),
+    spot: Spot.of(event),
+    aim: game.launch,
+  }
 }
 
 pub fn leave() { @hover = none }

@@ -38,6 +38,10 @@ pub fn press(event: PointerEvent) {
 pub fn cancel(event: PointerEvent) { @pointers.cancel(event) }
 
 pub fn move(event: PointerEvent) {
+  // Pointing never moves the aim, lands a coin, clears a tray or saves anything.
+  claim game.launch == old game.launch and identical(game.phase, old game.phase)
+  claim never uses Storage.set
+
   mouse.move(event)
   if @pointers.move(event) is some(motion) { follow(motion, event.width) }
 }
