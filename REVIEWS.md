@@ -75,3 +75,78 @@ out by a proof:
 - The speed control sets the spin.
 - "Skip to the end" throws another toss.
 - A task lands the coin whenever the mouse moves over the map.
+
+## 2027-01-08, of 3e08584
+
+Four more bugs were found, of which the last three are small. None loses a toss or changes a result.
+Each was seen in the released page, in Chromium. The code hasn't changed, so bugs 1 to 3 are still open,
+and the numbers go on from there.
+
+### Bugs, worst first
+
+**4. After the browser resets its graphics, the coin has no faces until a reload.**
+
+- Input: with accelerated canvases, open a save with one toss on felt at 2.400 m/s and 2000°/s, called
+  heads. Restart the GPU process, as a driver's reset would. Here that was forced by DevTools'
+  `Browser.crashGpuProcess`, with `--use-angle=swiftshader --ignore-gpu-blocklist`. Wait, and then toss.
+- Right answer: the page is drawn as before, since the browser gave its canvases back and sent
+  `contextrestored`. The spec has the player watch a coin settle on felt, wood or stone.
+- What it did: the stage and the map were blank six seconds later, with no message. The toss brought the
+  map back, but the coin was only the near half of a rim, with no face and no felt under it. It still had
+  no face after "Start over" and a toss on wood. A reload mended it.
+
+**5. At 1280 by 800, the page scrolls if the window was smaller before.**
+
+- Input: with scrollbars that take up room, open a fresh page at 1280 by 800. Narrow the window to 1000,
+  and widen it to 1280 again. A height of 600 and back does the same.
+- Right answer: it fits as it did at first. The ticket says "At 1280 by 800 the page still fits without
+  scrolling".
+- What it did: the page was 811 px high, where it had been 796, and kept its scrollbar until a reload.
+  The badge of "Call three in a row" had dropped to a line of its own. Only the bottom margin was out of
+  view.
+
+**6. The map says that a quarter is charted, and "Chart a quarter" isn't met.**
+
+- Input: on a fresh page, make four tosses on felt: 2.400 and 2000, called heads; 1.200 and 2000, called
+  tails; 2.900 and 3600, called heads; 3.900 and 3800, called tails.
+- Right answer: the two agree on whether a quarter has been reached. The page's own measure is 24.97%.
+- What it did: it showed "25.0% charted", just above the unticked challenge, whose badge read "24%".
+
+**7. "The map couldn't be computed" stays under a map that has been.**
+
+- Input: open a fresh page, lose the connection, and toss at 2.400 and 2000, called heads. The message
+  shows, rightly. Reconnect, start over, and toss at 1.200 and 2000, called tails.
+- Right answer: the message goes, and the count of simulated tosses is back.
+- What it did: the patch had its stripes, and the red "The map couldn't be computed. Try reloading."
+  stayed in place of the count.
+
+### For the owner to decide
+
+- **Should a phone show the toss when "Toss" is tapped?** With that button at the very bottom of the
+  screen, the verdict was wholly off the top at 320 by 568, 360 by 640, 375 by 667 and 390 by 664. Held
+  sideways at 915 by 412, only the bottom 30 px of the stage showed, so the player sees neither the coin
+  nor the result without scrolling. At 390 by 800 it all fits.
+- **Should the map try again when the connection is back?** After the first toss of bug 7, with no
+  starting over, patches were still empty 35 s after reconnecting, even a new one on stone. The page does
+  say to reload.
+- **Should high contrast be supported?** With forced colors, the tray's edges are empty squares, and the
+  map's key loses its swatches, so it no longer says which color is which.
+- **Is dragging fast enough at 1,000 tosses?** You've accepted the page's speed there, but the README
+  gives only the landing's stall. With right calls on one map, drawn without a GPU, a step of a drag took
+  about 0.06 s at 100 tosses, 0.08 s at 300 and 0.3 s at 1,000.
+
+### What else was tried, with no bug found
+
+- 3,759 random steps by mouse, key and emulated touch, with 590 throws, and with pinches, dialogs, reloads
+  and starting over. The save, tally, streak, percentage and readout matched a separate model of the
+  scoring. A tap just after a fast swipe on the map is lost, but a bare page loses it too.
+- 9,488 squares of fully zoomed maps, on all three surfaces, in three corners and at four pixel
+  densities. Each had the color of its own toss.
+- 1.4 million random tosses in the page's JavaScript. All ended, and none of the 8,422 edges fell when it
+  was stepped for 3 s more. Each had crept to a lean of about 0.9° by then, and two that were stepped for
+  a minute reached 7°. The page never runs those steps.
+- Nine more odd entries in a save, such as a repeated field and 3,000 nested lists. None cost another toss.
+- Going back to the page, fast repeated clicks, shortcuts with the focus on five kinds of control, and a
+  mouse that leaves the map behind a dialog.
+
+No real phone, GPU, screen reader or other browser was tried.
