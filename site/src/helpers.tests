@@ -1,11 +1,20 @@
 // Steps that the page tests share. At the opening spin of 2000°/s on felt, speeds of 0.8 to 1.3 and
 // 3.7 to 4 land tails, 1.4 to 1.8 and 2.4 to 2.7 land heads, and 2.317 to 2.321 land on the edge.
 import json
-import test_tabs { BrowserTab, css, open_tab }
+import test_tabs { BrowserTab, css, open_blank_tab, open_tab }
 import ./save { Saved }
 
 pub fn open_game() -> BrowserTab {
   tab = open_tab("/")
+  tab.set_frame_rate(10)
+  tab
+}
+
+pub fn open_on_phone(width: Int, height: Int) -> BrowserTab {
+  tab = open_blank_tab()
+  tab.add_touch_screen()
+  tab.resize(width, height)
+  tab.visit("/")
   tab.set_frame_rate(10)
   tab
 }
@@ -45,6 +54,18 @@ pub fn shown_verdict(tab: BrowserTab) -> List<Text> { tab.texts(css(".verdict > 
 
 pub fn shown_settings(tab: BrowserTab) -> Text {
   "{tab.value("Speed in m/s")} {tab.value("Spin in °/s")}"
+}
+
+pub fn shown_readout(tab: BrowserTab) -> Text { tab.texts(css(".readout"))[0] }
+
+// The readout's settings, in the form of `shown_settings`.
+pub fn read_settings(tab: BrowserTab) -> Text {
+  shown_readout(tab).cut_text("°/s").0.replace(" m/s,", "")
+}
+
+pub fn click_in_place(tab: BrowserTab) {
+  tab.pointer_down()
+  tab.pointer_up()
 }
 
 // Where a launch is on the whole map, in pixels.

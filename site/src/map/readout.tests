@@ -1,12 +1,11 @@
-import test_tabs { BoundingBox, BrowserTab, css, open_blank_tab, wait }
+import test_tabs { BoundingBox, BrowserTab, css, wait }
 import ../helpers {
-  aim_at, map_point, open_game, point_to, saved_tosses, shown_handful, shown_tally, shown_settings,
-  toss_at, toss_handful, toss_quickly,
+  aim_at, click_in_place, map_point, open_game, open_on_phone, point_to, read_settings,
+  saved_tosses, shown_handful, shown_readout, shown_tally, shown_settings, toss_at, toss_handful,
+  toss_quickly,
 }
 
 with test_tabs
-
-fn shown_readout(tab: BrowserTab) -> Text { tab.texts(css(".readout"))[0] }
 
 // What a screen reader is told.
 fn spoken_words(tab: BrowserTab) -> Text { tab.texts(css(".mapping [role=status]")).join("") }
@@ -64,16 +63,6 @@ test "a handful's faces go with its tray" {
   expect shown_readout(tab) == "2.400 m/s, 2000°/s: Heads"
   tab.click("Exact")
   expect shown_readout(tab) == "2.400 m/s, 2000°/s"
-}
-
-fn click_in_place(tab: BrowserTab) {
-  tab.pointer_down()
-  tab.pointer_up()
-}
-
-// The readout's settings, in the form of `shown_settings`.
-fn read_settings(tab: BrowserTab) -> Text {
-  shown_readout(tab).cut_text("°/s").0.replace(" m/s,", "")
 }
 
 fn is_read_near(tab: BrowserTab, speed: F64, spin: F64) -> Bool {
@@ -268,11 +257,7 @@ fn layout(tab: BrowserTab) -> List<BoundingBox> {
 
 test "on a phone, the readout follows a tap and the buttons, on one line, and nothing moves" {
   set_time_limit(2m)
-  tab = open_blank_tab()
-  tab.add_touch_screen()
-  tab.resize(320, 700)
-  tab.visit("/")
-  tab.set_frame_rate(10)
+  tab = open_on_phone(320, 700)
   toss_quickly(tab)
   wait(1s)
   before = layout(tab)
