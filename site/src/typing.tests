@@ -1,8 +1,9 @@
 // What becomes of a setting that's typed without Enter.
 import test_tabs { BrowserTab, css }
 import ./helpers {
-  click_in_place, map_point, open_game, open_on_phone, read_settings, saved_tosses, shown_readout,
-  shown_settings, shown_streak, shown_tally, shown_verdict, toss_quickly,
+  aim_at, click_in_place, map_point, open_game, open_on_phone, point_to, read_settings,
+  saved_tosses, shown_readout, shown_settings, shown_streak, shown_tally, shown_verdict,
+  toss_quickly,
 }
 import ./launch { speed_text }
 
@@ -103,4 +104,107 @@ test "a tap on the dot, or straight above it, replaces a typed speed, and a tap 
   tap_toss_and_skip(tab)
   expect saved_tosses(tab)[1] == "felt 1200 2000 heads"
   expect shown_verdict(tab)[0] == "Tails" and shown_streak(tab) == "0/3"
+}
+
+type Pointer = mouse | finger
+
+// Presses at one share of an element's width, and lets go at another.
+fn press_along(tab: BrowserTab, pointer: Pointer, target: Str, from: F64, to: F64) {
+  box = tab.bounding_box(target)
+  y = box.height / 2.0
+  match pointer {
+    :mouse => {
+      tab.point_at(target, from * box.width, y)
+      tab.pointer_down()
+      if to != from { tab.point_at(target, to * box.width, y) }
+      tab.pointer_up()
+    }
+    :finger => {
+      tab.finger_down(target, from * box.width, y)
+      if to != from { tab.finger_move(target, to * box.width, y) }
+      tab.finger_up()
+    }
+  }
+}
+
+// What a gesture should do to a setting that was typed before it.
+type Effect = replaces | adds_one | keeps
+
+// Each slider's thumb starts at its middle, and so does the map's dot.
+table Gesture   | target: Str                | from: F64 | to: F64 | on_speed: Effect | on_spin: Effect {
+  speed_track   | "[aria-label=Speed]"       | 0.8       | 0.8     | :replaces        | :keeps
+  speed_thumb   | "[aria-label=Speed]"       | 0.5       | 0.5     | :replaces        | :keeps
+  speed_drag    | "[aria-label=Speed]"       | 0.5       | 0.2     | :replaces        | :keeps
+  spin_track    | "[aria-label=Spin]"        | 0.8       | 0.8     | :keeps           | :replaces
+  spin_drag     | "[aria-label=Spin]"        | 0.5       | 0.2     | :keeps           | :replaces
+  speed_up      | "[aria-label='Speed up']"  | 0.5       | 0.5     | :adds_one        | :keeps
+  spin_up       | "[aria-label='Spin up']"   | 0.5       | 0.5     | :keeps           | :adds_one
+  dot           | "#map"                     | 0.5       | 0.5     | :replaces        | :replaces
+  open_map      | "#map"                     | 0.3       | 0.3     | :replaces        | :replaces
+  map_drag      | "#map"                     | 0.3       | 0.6     | :keeps           | :keeps
+  tray_coin     | "#coin-14"                 | 0.5       | 0.5     | :replaces        | :replaces
+  given_up_coin | "#coin-14"                 | 0.5       | 3.5     | :keeps           | :keeps
+  medal         | ".won"                     | 0.5       | 0.5     | :replaces        | :replaces
+  call          | "[aria-label='Call edge']" | 0.5       | 0.5     | :keeps           | :keeps
+}
+
+// Puts a tray on the stage, and zooms in on the aim, which is the middle of both settings.
+fn set_the_scene(tab: BrowserTab) {
+  aim_at(tab, 2400, 2400)
+  tab.click("Steady")
+  for key in ["f", "x", "z"] { tab.press(key) }
+}
+
+fn slider_settings(tab: BrowserTab) -> (Int, Int) {
+  (slider_setting(tab, "Speed"), slider_setting(tab, "Spin"))
+}
+
+// What a gesture chooses is learned by making it with nothing typed.
+test "whatever follows typing, each setting is the last one chosen, and is shown and thrown" {
+  set_time_limit(2m)
+  pointer = each(Pointer.mouse, Pointer.finger)
+  gesture = Gesture.all[each(0..Gesture.all.size)]
+  tab = if pointer == :finger { open_on_phone(390, 800) } else { open_game() }
+  for (speed, spin) in [(2319, 2000), (2400, 2400)] {
+    aim_at(tab, speed, spin)
+    for _ in 0..2 { tab.press("f") }
+  }
+
+  set_the_scene(tab)
+  press_along(tab, pointer, css(gesture.target), gesture.from, gesture.to)
+  untyped = slider_settings(tab)
+
+  for field in [speed_field, spin_field] {
+    set_the_scene(tab)
+    tab.type(field, if field == speed_field { "3.500" } else { "3500" })
+    press_along(tab, pointer, css(gesture.target), gesture.from, gesture.to)
+    (speed, spin) = match (field == speed_field, gesture.on_speed, gesture.on_spin) {
+      (true, :keeps, _) => (3500, untyped.1)
+      (true, :adds_one, _) => (3501, untyped.1)
+      (false, _, :keeps) => (untyped.0, 3500)
+      (false, _, :adds_one) => (untyped.0, 3501)
+      else => untyped
+    }
+
+    expect (gesture, shown_settings(tab)) == (gesture, "{speed_text(speed)} {spin}")
+
+    earlier = saved_tosses(tab).size
+    press_along(tab, pointer, css(".toss"), 0.5, 0.5)
+    if tab.is_visible("Skip to the end") { tab.press("f") }
+    expect saved_tosses(tab)[earlier].starts_with("felt {speed} {spin} ")
+    expect slider_settings(tab) == (speed, spin)
+    expect read_settings(tab) == "{speed_text(speed)} {spin}"
+  }
+}
+
+// Entering what was typed would land the coin, and its new dot would draw the click to itself.
+test "a click aims at what the readout showed, though a speed was typed in midair" {
+  tab = open_game()
+  tab.click("Toss")
+  tab.type(speed_field, "3.5")
+  point_to(tab, 2420, 2000)
+  read_out = read_settings(tab)
+  click_in_place(tab)
+  expect shown_settings(tab) == read_out and read_out != "2.400 2000"
+  expect saved_tosses(tab) == ["felt 2400 2000 heads"]
 }
