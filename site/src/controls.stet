@@ -1,31 +1,16 @@
 // The controls that set up a toss and throw it.
 import browser
 import icons { Icon }
-import widgets/toasts
 import ./coin { Face }
 import ./game
 import ./handful { Hand }
-import ./launch { Launch, Setting, Surface, highest_setting, lowest_setting, nearest_setting }
+import ./launch { Dial, Surface, highest_setting, lowest_setting }
 import ./map/readout
+import ./typing { SettingField }
 
 pub view Controls() {
   <div class="controls">
-    <Dial
-      name="Speed"
-      unit="m/s"
-      steps_a_unit={1000.0}
-      setting={game.launch.speed}
-      text={launch.speed_text(game.launch.speed)}
-      on.set={game.aim(Launch { ..game.launch, speed: value })}
-    />
-    <Dial
-      name="Spin"
-      unit="°/s"
-      steps_a_unit={1.0}
-      setting={game.launch.spin}
-      text="{game.launch.spin}"
-      on.set={game.aim(Launch { ..game.launch, spin: value })}
-    />
+    for dial in Dial.all { <SettingRow dial={dial}/> }
     <div class="choices">
       <SurfaceChoice/>
       <CallChoice/>
@@ -85,49 +70,29 @@ view TossButton() {
 }
 
 // One setting, with a slider for large changes, and buttons and a field for exact ones.
-view Dial(name: Str, unit: Str, steps_a_unit: F64, setting: Setting, text: Str, on.set: Setting) {
-  fn enter(typed: Str) {
-    entered = launch.read_setting(typed, steps_a_unit) else {
-      toasts.show("{name} has to be a number, so it's still {text} {unit}.", kind: :warning)
-      return
-    }
-
-    on.set(entered)
-  }
-
+view SettingRow(dial: Dial) {
   <div class="dial">
-    <span class="caption">{name}</span>
+    <span class="caption">{dial.title}</span>
+    // A press on the thumb moves nothing, but it still chooses that setting over a typed one.
     <input
       type="range"
-      aria-label={name}
-      aria-valuetext="{text} {unit}"
+      aria-label={dial.title}
+      aria-valuetext="{game.launch.text_of(dial)} {dial.unit}"
       min={lowest_setting}
       max={highest_setting}
-      value={setting}
-      on.input={on.set(value)}
+      value={game.launch.setting(dial)}
+      on.pointerdown={if event.button == 0 { game.choose_setting(dial, game.launch.setting(dial)) }}
+      on.input={game.choose_setting(dial, value)}
       on.keyup={if event.key.starts_with("Arrow") { readout.speak_aim() }}
     />
-    <button
-      class="icon ghost"
-      aria-label="{name} down"
-      on.click={on.set(nearest_setting(F64(setting - 1)))}
-    >
+    <button class="icon ghost" aria-label="{dial.title} down" on.click={game.nudge(dial, -1.0)}>
       <Icon name={icons.minus}/>
     </button>
     <span class="input">
-      <input
-        aria-label="{name} in {unit}"
-        inputmode="decimal"
-        value={text}
-        on.change={enter(value)}
-      />
-      <span class="muted">{unit}</span>
+      <SettingField dial={dial}/>
+      <span class="muted">{dial.unit}</span>
     </span>
-    <button
-      class="icon ghost"
-      aria-label="{name} up"
-      on.click={on.set(nearest_setting(F64(setting + 1)))}
-    >
+    <button class="icon ghost" aria-label="{dial.title} up" on.click={game.nudge(dial, 1.0)}>
       <Icon name={icons.plus}/>
     </button>
   </div>

@@ -1,10 +1,11 @@
 // The state of play: what the player has chosen, and how far the toss has got.
 import browser
+import widgets/toasts
 import ./coin { Face }
 import ./handful { Hand, Handful, Tray }
 import ./journal { Attempt }
 import ./knocks
-import ./launch { Launch, Surface }
+import ./launch { Dial, Launch, Setting, Surface, nearest_setting, read_setting }
 import ./replay
 import ./saving
 import ./scoring
@@ -17,12 +18,23 @@ const longest_frame_ms = 100.0
 // A coin in the air keeps its own settings and call, so no later choice can change what's recorded.
 pub type Phase = ready | tumbling(thrown: Attempt, seconds: F64) | landed(Verdict) | scattered(Tray)
 
+// Text in a setting's field that hasn't been entered yet.
+pub data Typed { dial: Dial, text: Text }
+
+// The player's latest choice of each setting. Text that isn't a number chooses nothing.
+spec fn with_typed(aim: Launch, typed: Typed?) -> Launch {
+  Typed { dial, text } = typed else return aim
+  aim.with_setting(dial, read_setting(text, dial.steps_a_unit) else aim.setting(dial))
+}
+
 pub var surface = Surface.felt
 pub var launch = Launch { speed: 2400, spin: 2000 }
+pub var typed: Typed? = none
 pub var call: Face? = Face.heads
 pub var hand: Hand? = none
 pub var is_slow_motion = true
 pub var phase = Phase.ready
+var warning: Text? = none
 
 pub live toss = Toss(@surface, @launch)
 pub live is_tumbling = @phase is :tumbling(_, _)
@@ -52,10 +64,58 @@ pub fn choose_surface(chosen: Surface) {
   @surface = chosen
 }
 
+// This replaces whatever was typed, even if the aim is already there.
 pub fn aim(chosen: Launch) {
-  if chosen == @launch { return }
-  pick_up_coin()
+  claim @launch == chosen and @typed is none
+  claim if old @phase is not :tumbling(_, _) {
+    @phase is not :tumbling(_, _) and (@surface, @call, @hand) == old (@surface, @call, @hand)
+  }
+
+  if chosen != @launch { pick_up_coin() }
   @launch = chosen
+  @typed = none
+}
+
+pub fn choose_setting(dial: Dial, chosen: Setting) {
+  claim @launch == with_typed(old @launch, old @typed).with_setting(dial, chosen) and @typed is none
+
+  if @typed?.dial != some(dial) { enter_typed() }
+  aim(@launch.with_setting(dial, chosen))
+}
+
+pub fn nudge(dial: Dial, steps: F64) {
+  enter_typed()
+  choose_setting(dial, nearest_setting(F64(@launch.setting(dial)) + steps))
+}
+
+pub fn keep_typed(dial: Dial, text: Str) {
+  claim @typed == some(Typed { dial, text })
+  claim every other: Dial {
+    other == dial or @launch.setting(other) == with_typed(old @launch, old @typed).setting(other)
+  }
+
+  if @typed?.dial != some(dial) { enter_typed() }
+  @typed = Typed { dial, text }
+}
+
+pub fn enter_typed() {
+  claim @launch == with_typed(old @launch, old @typed) and @typed is none
+
+  Typed { dial, text } = @typed.take() else return
+  entered = read_setting(text, dial.steps_a_unit) else {
+    kept = "{@launch.text_of(dial)} {dial.unit}"
+    @warning = "{dial.title} has to be a number, so it's still {kept}."
+    return
+  }
+
+  aim(@launch.with_setting(dial, entered))
+}
+
+// A toast can run other code, which mustn't come between entering a setting and throwing it.
+task give_warning {
+  run while @warning is not none
+
+  if @warning.take() is some(text) { toasts.show(text, kind: :warning) }
 }
 
 pub fn make_call(chosen: Face?) {
@@ -91,18 +151,20 @@ pub fn skip() {
 }
 
 pub fn toss_or_skip() {
+  spec aimed = with_typed(old @launch, old @typed)
   claim if old @phase is not :tumbling(_, _) and old @hand is none {
     @phase is :tumbling(thrown, _)
-      and thrown == Attempt { surface: old @surface, launch: old @launch, call: old @call }
+      and thrown == Attempt { surface: old @surface, launch: aimed, call: old @call }
   }
 
   claim if old @phase is not :tumbling(_, _) and old @hand is some(held) {
     @phase is :scattered(landed)
       and landed.handful
-        == Handful { surface: old @surface, aim: old @launch, hand: held, call: old @call }
+        == Handful { surface: old @surface, aim: aimed, hand: held, call: old @call }
   }
 
   if @is_tumbling { return land() }
+  enter_typed()
   if @hand is some(hand) { return scatter(hand) }
   chosen = Attempt { surface: @surface, launch: @launch, call: @call }
   knocks.get_ready()

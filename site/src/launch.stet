@@ -33,6 +33,27 @@ pub fn speed_text(speed: Int) -> Text { "{speed / 1000}.{(speed % 1000).zero_pad
 
 pub fn Launch.describe(self) -> Text { "{speed_text(@speed)} m/s, {@spin}°/s" }
 
+// Which of a launch's two settings a control is for.
+pub table Dial | title: Str | unit: Str | steps_a_unit: F64 {
+  speed        | "Speed"    | "m/s"     | 1000.0
+  spin         | "Spin"     | "°/s"     | 1.0
+}
+
+pub fn Launch.setting(self, dial: Dial) -> Setting {
+  if dial == :speed { @speed } else { @spin }
+}
+
+pub fn Launch.text_of(self, dial: Dial) -> Text {
+  if dial == :speed { speed_text(@speed) } else { "{@spin}" }
+}
+
+pub fn Launch.with_setting(self, dial: Dial, setting: Setting) -> Launch {
+  claim result.setting(dial) == setting
+  claim every other: Dial { other == dial or result.setting(other) == @setting(other) }
+
+  if dial == :speed { Launch { ..self, speed: setting } } else { Launch { ..self, spin: setting } }
+}
+
 // The bounce is the share of its speed that a point of the coin keeps when it hits the surface.
 pub table Surface | title: Str | bounce: F64 | friction: F64 {
   felt            | "Felt"     | 0.18        | 0.55

@@ -1,5 +1,5 @@
 // What becomes of a setting that's typed without Enter.
-import test_tabs { BrowserTab, css }
+import test_tabs { BrowserTab, css, wait }
 import ./helpers {
   aim_at, click_in_place, map_point, open_game, open_on_phone, point_to, read_settings,
   saved_tosses, shown_readout, shown_settings, shown_streak, shown_tally, shown_verdict,
@@ -207,4 +207,58 @@ test "a click aims at what the readout showed, though a speed was typed in midai
   click_in_place(tab)
   expect shown_settings(tab) == read_out and read_out != "2.400 2000"
   expect saved_tosses(tab) == ["felt 2400 2000 heads"]
+}
+
+type Exit = enter | tab_key | click | tap | click_given_up
+
+test "a typed setting is entered by Enter or by leaving its field, and no sooner" {
+  set_time_limit(2m)
+  tab = open_game()
+  for i, exit in Exit.all {
+    earlier = shown_readout(tab)
+    tab.type(spin_field, "{3000 + i}")
+    tab.click(spin_field)
+    wait(100ms)
+    expect (exit, shown_readout(tab)) == (exit, earlier)
+    match exit {
+      :enter => tab.press("shift+enter")
+      :tab_key => tab.press("tab")
+      :click => tab.click(css("h1"))
+      :tap => tab.tap(speed_field)
+      :click_given_up => press_along(tab, :mouse, "Zoom in", 0.5, 1.5)
+    }
+
+    wait(100ms)
+    expect (exit, shown_readout(tab)) == (exit, "2.400 m/s, {3000 + i}°/s")
+  }
+}
+
+test "zooming in after typing centers the map on what was typed" {
+  tab = open_game()
+  tab.type(speed_field, "2.9")
+  tab.click("Zoom in")
+  expect tab.texts(css(".speed-axis .tick")) == ["2.5", "3", "3.5"]
+}
+
+test "after typing and a drag of the map, a click still aims at what the readout shows" {
+  tab = open_game()
+  tab.click("Zoom in")
+  tab.type(speed_field, "3.5")
+  press_along(tab, :mouse, css("#map"), 0.3, 0.6)
+  wait(100ms)
+  read_out = read_settings(tab)
+  expect shown_settings(tab) == "3.500 2000" and read_out != "3.500 2000"
+  click_in_place(tab)
+  expect shown_settings(tab) == read_out
+}
+
+test "text that isn't a number is replaced without a warning by a later choice" {
+  tab = open_game()
+  warning = "Speed has to be a number, so it's still 2.400 m/s."
+  tab.type(speed_field, "fast")
+  press_along(tab, :mouse, slider("Speed"), 0.5, 0.5)
+  expect shown_settings(tab) == "2.400 2000" and not tab.is_visible(warning)
+  tab.type(speed_field, "fast")
+  toss_quickly(tab)
+  expect saved_tosses(tab) == ["felt 2400 2000 heads"] and tab.is_visible(warning)
 }

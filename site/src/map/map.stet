@@ -58,7 +58,10 @@ pub view MapPanel() {
         <buttons.Buttons
           can_zoom_in={viewport.view_zoom.scale < viewport.deepest_zoom}
           can_zoom_out={viewport.view_zoom.scale > 1.0}
-          on.zoom={viewport.zoom_on_aim(value)}
+          on.zoom={
+            game.enter_typed()
+            viewport.zoom_on_aim(value)
+          }
         />
       </div>
     </header>

@@ -2,7 +2,7 @@
 import extra/gestures { Motion }
 import extra/zoomable/zoom { Extent, Zoom }
 import ../game
-import ../launch { Launch, nearest_setting }
+import ../launch { Dial, Launch }
 import ../saving
 import ./layers { dot_radius }
 import ./mouse { Spot }
@@ -47,9 +47,14 @@ pub fn move(event: PointerEvent) {
 }
 
 pub fn lift(event: PointerEvent) {
-  is_tap = @pointers.lift(event)
-  if not is_tap { return }
-  game.aim(pick(Spot.of(event), @region, @dots))
+  if @pointers.count() == 0 { return }
+  if @pointers.lift(event) {
+    game.aim(pick(Spot.of(event), @region, @dots))
+  } else if not event.touch {
+    // A drag has left the field. Entered any later, its setting would take the mouse's readout.
+    game.enter_typed()
+  }
+
   mouse.point(event)
 }
 
@@ -76,23 +81,18 @@ pub fn zoom_on_aim(factor: F64) {
 pub fn press_key(event: KeyEvent) {
   if event.alt or event.ctrl or event.meta or event.shift { return }
   match event.key {
-    "ArrowLeft" => nudge_aim(-1.0, 0.0)
-    "ArrowRight" => nudge_aim(1.0, 0.0)
-    "ArrowUp" => nudge_aim(0.0, 1.0)
-    "ArrowDown" => nudge_aim(0.0, -1.0)
+    "ArrowLeft" => nudge_aim(:speed, -1.0)
+    "ArrowRight" => nudge_aim(:speed, 1.0)
+    "ArrowUp" => nudge_aim(:spin, 1.0)
+    "ArrowDown" => nudge_aim(:spin, -1.0)
     else => return
   }
 
   event.prevent_default()
 }
 
-fn nudge_aim(across: F64, up: F64) {
-  steps = max(@region.side * key_step, 1.0).round()
-  game.aim(Launch {
-    speed: nearest_setting(F64(game.launch.speed) + across * steps),
-    spin: nearest_setting(F64(game.launch.spin) + up * steps),
-  })
-
+fn nudge_aim(dial: Dial, way: F64) {
+  game.nudge(dial, way * max(@region.side * key_step, 1.0).round())
   readout.speak_aim()
 }
 
