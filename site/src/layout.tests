@@ -1,0 +1,71 @@
+// A toss can be seen, whatever the screen and wherever the page has been scrolled to.
+import test_tabs { BoundingBox, BrowserTab, becomes_true, css, wait }
+import ./helpers { open_on_phone, shown_handful, shown_verdict, toss_quickly }
+
+with test_tabs
+
+data Screen { width: Int, height: Int }
+
+const phones = [
+  Screen { width: 320, height: 568 },
+  Screen { width: 375, height: 667 },
+  Screen { width: 667, height: 375 },
+  Screen { width: 915, height: 412 },
+]
+
+type Side = top | bottom
+
+// Scrolls until the toss button is at that side of the screen, or as near as it goes.
+fn scroll_button_to(tab: BrowserTab, screen: Screen, side: Side) {
+  tab.hover(css(".toss"))
+  button = tab.bounding_box(css(".toss"))
+  wanted = if side == :top { 0.0 } else { F64(screen.height) - button.height }
+  tab.scroll_by(css(".toss"), 0.0, button.y - wanted)
+  wait(500ms)
+}
+
+fn holds(outer: BoundingBox, inner: BoundingBox) -> Bool {
+  outer.x <= inner.x
+    and inner.x + inner.width <= outer.x + outer.width
+    and outer.y <= inner.y
+    and inner.y + inner.height <= outer.y + outer.height
+}
+
+// Those of the selectors that match something that isn't wholly on the screen.
+fn out_of_view(tab: BrowserTab, screen: Screen, selectors: [Str]) -> List<Text> {
+  view_box = BoundingBox { x: 0.0, y: 0.0, width: F64(screen.width), height: F64(screen.height) }
+  selectors
+    .filter(it => not tab.bounding_boxes(css(it)).all(box => holds(view_box, box)))
+    .map(it => "{it}")
+}
+
+test "on a phone, the stage and the button are in view for a toss, and then so is its verdict" {
+  set_time_limit(2m)
+  screen = phones[each(0..phones.size)]
+  tab = open_on_phone(screen.width, screen.height)
+  toss_quickly(tab)
+  tab.click("Slow motion")
+  for side in Side.all {
+    scroll_button_to(tab, screen, side)
+    tab.tap(css(".toss"))
+    expect tab.is_visible("Skip to the end")
+    expect (side, out_of_view(tab, screen, [".stage", ".toss"])) == (side, [])
+    expect becomes_true(2s, () => tab.is_visible("Toss it again"))
+    expect shown_verdict(tab)[0] == "Heads"
+    expect (side, out_of_view(tab, screen, [".stage", ".verdict > *", ".toss"])) == (side, [])
+  }
+}
+
+test "on a phone, a handful's tray, its counts and the button are in view" {
+  set_time_limit(2m)
+  screen = phones[each(0..phones.size)]
+  tab = open_on_phone(screen.width, screen.height)
+  toss_quickly(tab)
+  tab.tap("Shaky")
+  for side in Side.all {
+    scroll_button_to(tab, screen, side)
+    tab.tap("Toss a handful")
+    expect shown_handful(tab).starts_with("121 coins, Heads 119, Tails 0, Edge 2,")
+    expect (side, out_of_view(tab, screen, [".stage", ".tray", ".counts", ".toss"])) == (side, [])
+  }
+}
