@@ -1,5 +1,5 @@
 import test_tabs { BrowserTab, css, role }
-import ./helpers { aim_at, open_game, shown_tally, shown_verdict, toss_at, toss_handful }
+import ./helpers { aim_at, are_apart, open_game, shown_tally, shown_verdict, toss_at, toss_handful }
 
 with test_tabs
 
@@ -57,11 +57,6 @@ test "the page fits a phone and a tablet" {
     expect not tab.overflows_horizontally(css("html"))
     expect tab.bounding_box(css("#map")).width > 240.0
   }
-}
-
-fn are_apart(tab: BrowserTab, first: Str, second: Str) -> Bool {
-  (a, b) = (tab.bounding_box(css(first)), tab.bounding_box(css(second)))
-  a.x + a.width <= b.x or b.x + b.width <= a.x or a.y + a.height <= b.y or b.y + b.height <= a.y
 }
 
 // This handful wins a challenge, so it has a long verdict.

@@ -68,6 +68,11 @@ pub fn click_in_place(tab: BrowserTab) {
   tab.pointer_up()
 }
 
+pub fn are_apart(tab: BrowserTab, first: Str, second: Str) -> Bool {
+  (a, b) = (tab.bounding_box(css(first)), tab.bounding_box(css(second)))
+  a.x + a.width <= b.x or b.x + b.width <= a.x or a.y + a.height <= b.y or b.y + b.height <= a.y
+}
+
 // Where a launch is on the whole map, in pixels.
 pub fn map_point(tab: BrowserTab, speed: Int, spin: Int) -> (F64, F64) {
   pixels_a_step = tab.bounding_box(css("#map")).width / 3201.0

@@ -1,6 +1,9 @@
 // A toss can be seen, whatever the screen and wherever the page has been scrolled to.
+import random
 import test_tabs { BoundingBox, BrowserTab, becomes_true, css, wait }
-import ./helpers { open_on_phone, shown_handful, shown_verdict, toss_quickly }
+import ./helpers {
+  aim_at, are_apart, open_game, open_on_phone, shown_handful, shown_verdict, toss_quickly,
+}
 
 with test_tabs
 
@@ -67,5 +70,59 @@ test "on a phone, a handful's tray, its counts and the button are in view" {
     tab.tap("Toss a handful")
     expect shown_handful(tab).starts_with("121 coins, Heads 119, Tails 0, Edge 2,")
     expect (side, out_of_view(tab, screen, [".stage", ".tray", ".counts", ".toss"])) == (side, [])
+  }
+}
+
+// Those phones, and then screens that are at least 320 by 568, or 667 by 375.
+fn some_screens(seed: Int) -> List<Screen> {
+  var dice = random.new(seed)
+  var screens = List.filled_by(phones.size, i => phones[i])
+  while screens.size < 20 {
+    screen = Screen { width: 320 + dice.below(900), height: 375 + dice.below(480) }
+    if screen.width >= 667 or screen.height >= 568 { screens.push(screen) }
+  }
+
+  screens
+}
+
+// The toss lands on its edge and the handful wins a challenge, so both have long verdicts.
+test "on any screen, a throw from anywhere on the page is in view, and nothing overlaps" {
+  set_time_limit(2m)
+  (seed, has_touch, hand) =
+    each((1, true, "Exact"), (2, true, "Steady"), (3, false, "Exact"), (4, false, "Steady"))
+  tab = if has_touch { open_on_phone(390, 800) } else { open_game() }
+  aim_at(tab, 1350, 872)
+  for label in ["Call edge", hand] { tab.click(label) }
+  for screen in some_screens(seed) {
+    tab.resize(screen.width, screen.height)
+    for place in ["h1", ".feats li:last-child"] {
+      tab.hover(css(place))
+      tab.press("f")
+      expect (screen, out_of_view(tab, screen, [".stage", ".toss"])) == (screen, [])
+      if hand == "Exact" { tab.press("f") }
+    }
+
+    wait(400ms)
+    stage = tab.bounding_box(css(".stage"))
+    expect (screen, out_of_view(tab, screen, [".stage", ".toss"])) == (screen, [])
+    expect tab.bounding_boxes(css(".verdict > *, .tray, .stage-buttons"))
+      .all(box => holds(stage, box))
+    expect are_apart(tab, ".verdict", ".stage-buttons") and are_apart(tab, ".stage", ".controls")
+    expect not tab.overflows_horizontally(css("html, .controls, .toss"))
+    if hand != "Exact" {
+      expect are_apart(tab, ".tray", ".verdict") and are_apart(tab, ".tray", ".stage-buttons")
+      expect (screen, tab.bounding_box(css("#coin-60")).width > 18.0) == (screen, true)
+    }
+  }
+}
+
+test "a throw that's already in view scrolls nothing" {
+  screen = each(phones[0], phones[1], Screen { width: 1280, height: 800 })
+  tab = open_on_phone(screen.width, screen.height)
+  scroll_button_to(tab, screen, :bottom)
+  before = tab.bounding_box(css(".toss"))
+  for _ in 0..2 {
+    tab.tap(css(".toss"))
+    expect tab.bounding_box(css(".toss")) == before
   }
 }
