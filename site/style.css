@@ -44,14 +44,18 @@ h1 { font-size: 1.85rem; color: var(--chalk) }
 
 .tossing { display: flex; flex-direction: column; gap: 0.75rem; container-type: inline-size }
 .stage {
+  /* The screen always has room for the stage with the toss button under it. */
+  --room: max(100svh - 4.5rem, 12rem);
   position: relative;
   flex: 1;
-  min-height: 18rem;
+  min-height: min(18rem, var(--room));
+  max-height: var(--room);
   overflow: hidden;
   border: 1px solid var(--border);
   border-radius: 12px;
   background: var(--night);
 }
+.stage, .toss { scroll-margin-block: 0.25rem }
 .stage canvas { position: absolute; inset: 0; width: 100%; height: 100% }
 .stage-buttons { position: absolute; inset: auto 0.5rem 0.5rem auto; display: flex; gap: 0.25rem }
 .stage-buttons [aria-pressed="true"] { color: var(--mint) }
@@ -261,11 +265,16 @@ dialog.help { width: 40rem }
   main { grid-template-columns: minmax(0, 1fr); max-width: 40rem; padding-inline: 0.9rem }
   main > header { align-items: start }
   h1 { font-size: 1.45rem }
-  .stage { min-height: min(66vw, 22rem) }
+  .stage { min-height: min(66vw, 22rem, var(--room)) }
   .feats li { padding-block: 0.5rem }
   .feats small { flex-basis: 100% }
   .unexplored { top: 8% }
   .key { order: 1; flex-basis: 100% }
+}
+
+/* On a small stage, a smaller verdict stays clear of the coin. */
+
+@media (width < 56rem) or (height < 36rem) {
   .verdict { top: 0.3rem; font-size: 0.8rem; line-height: 1.25 }
   .verdict strong { font-size: 1.6rem }
 }
@@ -274,7 +283,7 @@ dialog.help { width: 40rem }
    moves when they come or go. */
 
 @container (width < 30rem) {
-  .stage { min-height: min(112cqw, 22rem) }
+  .stage { min-height: min(112cqw, 22rem, var(--room)) }
   .scattered { grid-template: "verdict verdict" auto "tray buttons" minmax(0, 1fr) / minmax(0, 1fr) auto; gap: 0.3rem }
   .scattered .verdict { display: flex; flex-wrap: wrap; align-items: center; justify-content: center; gap: 0.1rem 0.7rem }
   .scattered .verdict { font-size: 0.8rem; line-height: 1.25 }
@@ -282,6 +291,13 @@ dialog.help { width: 40rem }
   .scattered .verdict p { margin: 0 }
   .scattered .counts { flex-direction: row; gap: 0.6rem; margin: 0 }
   .scattered .stage-buttons { flex-direction: column; align-self: end }
+}
+
+/* Where the screen may be too low for the stage and all the controls, the toss button goes first. */
+
+@media (height < 36rem) or ((height < 48rem) and (width < 64rem)) {
+  .choices:has(.toss) { display: contents }
+  .toss { order: -1; margin-top: 0 }
 }
 
 /* On a touch screen, the look makes text and buttons larger. They still have to fit 320 px. */

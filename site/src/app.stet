@@ -32,6 +32,9 @@ claim before saving.record(throw) {
 // Nothing gets around those two rules.
 claim never uses Storage.set except [saving.record, saving.erase, knocks.toggle]
 
+// Whichever control throws, the toss is first brought into view.
+claim before game.toss_or_skip() { stage.bring_into_view called }
+
 action start_over() {
   skip if running
 
@@ -64,6 +67,7 @@ view Page() {
     <section class="tossing" aria-label="The toss">
       // When a picked coin goes, the focus falls to the stage.
       <div
+        id="stage-frame"
         class="stage"
         tabindex="-1"
         class.scattered={game.tray is not none}

@@ -6,6 +6,7 @@ import ./game
 import ./handful { Hand }
 import ./launch { Dial, Surface, highest_setting, lowest_setting }
 import ./map/readout
+import ./stage/stage
 import ./typing { SettingField }
 
 pub view Controls() {
@@ -46,10 +47,12 @@ view TossButton() {
       replace(edit @is_key_skip, false)
     }
 
+    stage.bring_into_view()
     if is_skip { game.skip() } else { game.toss_or_skip() }
   }
 
   <button
+    id="toss-button"
     class="primary toss"
     on.pointerdown={@is_pointer_skip = said_skip_at(event.time_stamp)}
     on.keydown={

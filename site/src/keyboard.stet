@@ -3,6 +3,7 @@ import widgets/shortcuts { Command }
 import ./coin { Face }
 import ./game
 import ./map/viewport
+import ./stage/stage
 
 pub type Order = toss | call(Face?) | zoom(factor: F64)
 
@@ -21,7 +22,10 @@ var listener = shortcuts.Listener()
 pub fn press(event: KeyEvent) {
   order = @listener.press(event, commands) else return
   match order {
-    :toss => if not event.repeat { game.toss_or_skip() }
+    :toss => if not event.repeat {
+      stage.bring_into_view()
+      game.toss_or_skip()
+    }
     :call(face) => game.make_call(face)
     :zoom(factor) => viewport.zoom_on_aim(factor)
   }

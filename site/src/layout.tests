@@ -91,6 +91,7 @@ test "on any screen, a throw from anywhere on the page is in view, and nothing o
   (seed, has_touch, hand) =
     each((1, true, "Exact"), (2, true, "Steady"), (3, false, "Exact"), (4, false, "Steady"))
   tab = if has_touch { open_on_phone(390, 800) } else { open_game() }
+  tab.set_reduced_motion(true)
   aim_at(tab, 1350, 872)
   for label in ["Call edge", hand] { tab.click(label) }
   for screen in some_screens(seed) {
@@ -102,7 +103,6 @@ test "on any screen, a throw from anywhere on the page is in view, and nothing o
       if hand == "Exact" { tab.press("f") }
     }
 
-    wait(400ms)
     stage = tab.bounding_box(css(".stage"))
     expect (screen, out_of_view(tab, screen, [".stage", ".toss"])) == (screen, [])
     expect tab.bounding_boxes(css(".verdict > *, .tray, .stage-buttons"))

@@ -9,6 +9,11 @@ import ./solid_coin { Faces }
 import ./textures { paint_tile }
 import ../launch { Surface }
 
+// Scrolls no further than it takes. The styles leave room for both on the screen at once.
+pub fn bring_into_view() {
+  for id in ["toss-button", "stage-frame"] { Window.scroll_into_view(id) }
+}
+
 pub view Stage() {
   var size = vec2(0.0, 0.0)
   var faces = Faces { heads: engraving.heads(), tails: engraving.tails() }
