@@ -9,9 +9,13 @@ import { chromium, openPage } from "./support/chromium.mjs"
 const tossAndSkip = [".toss", ".toss"]
 
 // Each scene goes on from the last. Its words are the verdict's first, and then the map's tally.
+// Between them they show every picture that the page keeps, both before and after a reset.
 const scenes = [
   { clicks: tossAndSkip, words: "Heads, Heads 1, Tails 0, Edge 0" },
   { clicks: ["Wood", ...tossAndSkip], words: "Heads, Heads 1, Tails 0, Edge 0" },
+  { clicks: ["Stone", "Call tails", ...tossAndSkip], words: "Tails, Heads 0, Tails 1, Edge 0" },
+  { clicks: ["Felt"], words: "Heads 1, Tails 0, Edge 0" },
+  { clicks: ["Wood", "Zoom in", "Wild", ".toss"], words: "121 coins, Heads 1, Tails 0, Edge 0" },
 ]
 
 // These run in the page.

@@ -52,6 +52,7 @@ export async function openPage(site) {
     "--remote-debugging-pipe",
     `--user-data-dir=${profile}`,
     "--window-size=1280,950",
+    "--hide-scrollbars",
     "--use-angle=swiftshader",
     "--ignore-gpu-blocklist",
     "--disable-gpu-process-crash-limit",
