@@ -5,6 +5,15 @@ import vectors { Vec2, vec2 }
 
 pub type Pen = CanvasRenderingContext2D
 
+// When the browser resets its graphics, it hands each canvas back blank. So whatever paints one has
+// to restart on this.
+pub var restorations = 0
+
+// That event doesn't bubble.
+task count_restorations {
+  document.on_contextrestored(_ => @restorations += 1, capture: true)
+}
+
 pub fn size_of(element: Element) -> Vec2<F64> {
   vec2(F64(element.client_width), F64(element.client_height))
 }
@@ -26,8 +35,10 @@ pub fn fresh_pen(canvas: HTMLCanvasElement, size: Vec2<F64>) -> Pen? {
   pen
 }
 
+// These pictures are painted once and kept. A canvas that expects to be read stays off the GPU,
+// where a reset would wipe it.
 pub fn offscreen_pen(canvas: OffscreenCanvas) -> OffscreenCanvasRenderingContext2D {
-  canvas.get_context("2d") else panic("a new canvas has a 2D context")
+  canvas.get_context("2d", will_read_frequently: true) else panic("a new canvas has a 2D context")
 }
 
 pub fn trace_line(pen: Pen, points: [Vec2<F64>]) {

@@ -120,7 +120,8 @@ view MapCanvas() {
       @opened,
       @handfuls,
       game.hand,
-      game.tray
+      game.tray,
+      drawing.restorations
 
     await next_draw()
     pen = fresh_pen(document.element("canvas#map"), @size) else return

@@ -28,7 +28,7 @@ pub view Stage() {
   }
 
   task paint {
-    restart on @size, game.surface, game.launch, game.time, @is_bare
+    restart on @size, game.surface, game.launch, game.time, @is_bare, drawing.restorations
 
     await next_draw()
     canvas = document.element("canvas#stage")
