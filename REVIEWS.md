@@ -1,5 +1,8 @@
 # Reviews
 
+Bugs 1 to 4 below have since been fixed, and a phone now shows its toss. The owner has accepted the rest,
+which README.md gives as known limits.
+
 ## 2027-01-08, of f903c27
 
 Three bugs were found. Each begins with a setting that's typed and not yet entered, and none happens if
