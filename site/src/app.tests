@@ -1,5 +1,8 @@
 import test_tabs { BrowserTab, css, role }
-import ./helpers { aim_at, are_apart, open_game, shown_tally, shown_verdict, toss_at, toss_handful }
+import ./helpers {
+  aim_at, are_apart, open_game, shown_button, shown_tally, shown_verdict, speed_slider, toss_at,
+  toss_button, toss_handful,
+}
 
 with test_tabs
 
@@ -8,7 +11,7 @@ test "a toss can be called and made from the keyboard" {
   for key in ["t", "f", "f"] { tab.press(key) }
   expect shown_verdict(tab) == ["Heads", "You called tails. Call heads and toss it again."]
 
-  tab.press_in(css("input[aria-label=Speed]"), "right")
+  tab.press_in(speed_slider, "right")
   for key in ["h", "f", "f", "z"] { tab.press(key) }
   expect shown_tally(tab) == "Heads 2, Tails 0, Edge 0, 4.9% charted"
   expect not tab.is_disabled("Zoom out")
@@ -20,7 +23,7 @@ test "holding F down makes one toss, and doesn't skip it" {
   for _ in 0..9 { tab.key_repeat("f") }
   tab.key_up("f")
   expect shown_tally(tab) == "Heads 0, Tails 0, Edge 0, 0.0% charted"
-  expect tab.texts(css(".toss")) == ["Skip to the end"]
+  expect shown_button(tab) == "Skip to the end"
 }
 
 test "no key tosses or lands the coin by being held" {
@@ -28,8 +31,8 @@ test "no key tosses or lands the coin by being held" {
   is_in_the_air = each(false, true)
   tab = open_game()
   for key in keyboard.commands.map(command => "{command.keys}") + ["enter", "space"] {
-    tab.focus(css(".toss"))
-    if tab.is_visible("Skip to the end") != is_in_the_air { tab.click(css(".toss")) }
+    tab.focus(toss_button)
+    if tab.is_visible("Skip to the end") != is_in_the_air { tab.click(toss_button) }
     tab.key_down(key)
     once_pressed = tab.texts(css(".toss, .key li"))
     for _ in 0..2 { tab.key_repeat(key) }
@@ -46,7 +49,7 @@ test "the help opens and closes, and no key tosses the coin behind it" {
   expect tab.has_text(role(:dialog), "The readout above it gives the settings")
   tab.press("f")
   tab.click("Close")
-  expect tab.count(role(:dialog)) == 0 and tab.texts(css(".toss")) == ["Toss"]
+  expect tab.count(role(:dialog)) == 0 and shown_button(tab) == "Toss"
 }
 
 test "the page fits a phone and a tablet" {

@@ -1,43 +1,43 @@
 import test_tabs { BrowserTab, becomes_true, css, wait }
 import ./helpers {
-  aim_at, open_game, shown_handful, shown_settings, shown_verdict, toss_at, toss_handful,
-  toss_quickly,
+  aim_at, met_challenges, open_game, save_of, shown_handful, shown_settings, shown_verdict,
+  speed_field, spin_slider, start_over, store_save, toss_at, toss_handful, toss_quickly, won_medals,
 }
 
 with test_tabs
-
-fn met(tab: BrowserTab) -> List<Text> { tab.texts(css(".met strong")) }
 
 // The first three patches are 4.9%, 7.1% and 9.6% of the map, and the fourth is half of 12.6%.
 test "the challenges are ticked off as they're met" {
   set_time_limit(2m)
   tab = open_game()
-  expect met(tab).is_empty() and tab.texts(css(".badge")) == ["0/3", "0%", "0/61"]
+  expect met_challenges(tab).is_empty() and tab.texts(css(".badge")) == ["0/3", "0%", "0/61"]
   toss_at(tab, 2500, "Call heads")
   toss_at(tab, 1600, "Call heads")
-  expect met(tab) == ["Call a toss"] and tab.texts(css(".badge")) == ["2/3", "11%", "0/61"]
+  expect met_challenges(tab) == ["Call a toss"]
+    and tab.texts(css(".badge")) == ["2/3", "11%", "0/61"]
   toss_quickly(tab)
-  expect met(tab) == ["Call a toss", "Repeat a toss"]
+  expect met_challenges(tab) == ["Call a toss", "Repeat a toss"]
 
-  tab.type(css("input[aria-label=Spin]"), "3400")
+  tab.type(spin_slider, "3400")
   toss_at(tab, 1600, "Call tails")
-  expect met(tab).size == 3 and tab.texts(css(".badge")) == ["21%", "0/61"]
-  tab.type(css("input[aria-label=Spin]"), "2000")
+  expect met_challenges(tab).size == 3 and tab.texts(css(".badge")) == ["21%", "0/61"]
+  tab.type(spin_slider, "2000")
   toss_at(tab, 4000, "Call tails")
   expect shown_verdict(tab)[1] == "Called it, 4 in a row! You charted 6.3% of the map."
-  expect met(tab) == ["Call a toss", "Repeat a toss", "Call three in a row", "Chart a quarter"]
+  expect met_challenges(tab)
+    == ["Call a toss", "Repeat a toss", "Call three in a row", "Chart a quarter"]
 }
 
 test "an edge wins its surface's medal once it's at rest, and the medal sets that toss up again" {
   set_time_limit(2m)
   tab = open_game()
   tab.click("Stone")
-  tab.type("Speed in m/s", "2.562")
+  tab.type(speed_field, "2.562")
   tab.click("Toss")
   wait(2s)
-  expect met(tab).is_empty() and tab.count(css(".won")) == 0
+  expect met_challenges(tab).is_empty() and won_medals(tab).is_empty()
   tab.click("Skip to the end")
-  expect met(tab) == ["Land it on its edge"] and tab.texts(css(".won")) == ["Stone"]
+  expect met_challenges(tab) == ["Land it on its edge"] and won_medals(tab) == ["Stone"]
   expect shown_verdict(tab) == [
     "Edge",
     "It stands, and the stone medal is yours. You called heads. Call edge and toss it again.",
@@ -69,16 +69,16 @@ test "the shake is beaten by a whole handful on stone, all as called" {
     ("No call", "You made no call."),
     ("Call tails", "121 matched your call of tails. That wins “Beat the shake”!"),
   ] {
-    expect met(tab).is_empty()
+    expect met_challenges(tab).is_empty()
     tab.click(call)
     tab.press("f")
     expect shown_handful(tab) == "121 coins, Heads 0, Tails 121, Edge 0, {remark}"
   }
 
-  expect met(tab) == ["Beat the shake"]
+  expect met_challenges(tab) == ["Beat the shake"]
   tab.reload()
   wait(100ms)
-  expect met(tab) == ["Beat the shake"]
+  expect met_challenges(tab) == ["Beat the shake"]
 }
 
 test "a fair handful wins in every window" {
@@ -89,7 +89,7 @@ test "a fair handful wins in every window" {
   expect shown_handful(tab)
     == "121 coins, Heads 60, Tails 59, Edge 2, 60 matched your call of heads. That wins “Make it fair”!"
   wait(100ms)
-  expect met(tab) == ["Make it fair"] and met(other) == ["Make it fair"]
+  expect met_challenges(tab) == ["Make it fair"] and met_challenges(other) == ["Make it fair"]
 }
 
 test "a safe edge shows its best count until it's won, lasts until starting over, and is no medal" {
@@ -107,7 +107,7 @@ test "a safe edge shows its best count until it's won, lasts until starting over
 
   tab.reload()
   wait(100ms)
-  expect feat_badges(tab) == ["37/61"] and met(tab).is_empty()
+  expect feat_badges(tab) == ["37/61"] and met_challenges(tab).is_empty()
 
   aim_at(tab, 1350, 872)
   tab.click("Call edge")
@@ -115,14 +115,14 @@ test "a safe edge shows its best count until it's won, lasts until starting over
   expect shown_handful(tab)
     == "121 coins, Heads 59, Tails 0, Edge 62, 62 matched your call of edge. That wins “Find a safe edge”!"
   for _ in 0..2 {
-    expect met(tab) == ["Find a safe edge"] and feat_badges(tab).is_empty()
-    expect tab.count(css(".won")) == 0
+    expect met_challenges(tab) == ["Find a safe edge"] and feat_badges(tab).is_empty()
+    expect won_medals(tab).is_empty()
     tab.reload()
     wait(100ms)
   }
 
-  for label in ["Start over", "Erase"] { tab.click(label) }
-  expect met(tab).is_empty() and feat_badges(tab) == ["0/61"]
+  start_over(tab)
+  expect met_challenges(tab).is_empty() and feat_badges(tab) == ["0/61"]
 }
 
 test "a hundred saved handfuls are counted while play goes on, and each of them counts" {
@@ -130,7 +130,7 @@ test "a hundred saved handfuls are counted while play goes on, and each of them 
   entry = `{"surface":"felt","aim":{"speed":SPEED,"spin":2000},"hand":"steady","call":"edge"}`
   entries = List.filled_by(100, i => entry.replace("SPEED", "{2319 + (99 - i) * 10}"))
   tab = open_game()
-  tab.store(:local, "journal", `{"attempts":[` + entries.join(",") + "]}")
+  store_save(tab, save_of(entries))
   expect feat_badges(tab) == ["Counting…"]
   toss_at(tab, 1200, "Call tails")
   expect shown_verdict(tab) == ["Tails", "Called it! You charted 4.9% of the map."]

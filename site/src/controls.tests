@@ -1,5 +1,8 @@
 import test_tabs { BrowserTab, becomes_true, css, wait }
-import ./helpers { open_game, saved_tosses, shown_settings, shown_tally, shown_verdict }
+import ./helpers {
+  open_game, saved_tosses, shown_button, shown_settings, shown_streak, shown_tally, shown_verdict,
+  speed_field, spin_field, toss_button,
+}
 
 with test_tabs
 
@@ -16,7 +19,7 @@ test "a typed speed becomes the nearest one that's allowed" {
     ("1.005", "1.005"), (" 3,25 ", "3.250"), ("2.0006", "2.001"), ("99", "4.000"),
     ("1e308", "4.000"), ("-1", "0.800"),
   ] {
-    tab.type("Speed in m/s", typed)
+    tab.type(speed_field, typed)
     tab.press("enter")
     expect shown_settings(tab) == "{kept} 2000"
   }
@@ -27,14 +30,14 @@ test "a typed speed becomes the nearest one that's allowed" {
 
 test "a spin can be typed with a comma after its thousands" {
   tab = open_game()
-  tab.type("Spin in °/s", "2,500")
+  tab.type(spin_field, "2,500")
   tab.press("enter")
   expect shown_settings(tab) == "2.400 2500"
 }
 
 test "text that isn't a number leaves the setting as it was, and the page says so" {
   tab = open_game()
-  tab.type("Spin in °/s", each("", "fast"))
+  tab.type(spin_field, each("", "fast"))
   tab.press("enter")
   expect shown_settings(tab) == "2.400 2000"
   expect tab.is_visible("Spin has to be a number, so it's still 2000 °/s.")
@@ -45,12 +48,12 @@ test "skipping to the end after typing a speed lands the coin, and keeps that sp
   tab = open_game()
   tab.click("Toss")
   wait(300ms)
-  tab.type("Speed in m/s", "1.2")
+  tab.type(speed_field, "1.2")
   tab.click("Skip to the end")
   wait(5s)
   expect shown_tally(tab) == "Heads 1, Tails 0, Edge 0, 4.9% charted"
-  expect tab.texts(css(".badge"))[0] == "1/3"
-  expect shown_settings(tab) == "1.200 2000" and tab.texts(css(".toss")) == ["Toss"]
+  expect shown_streak(tab) == "1/3"
+  expect shown_settings(tab) == "1.200 2000" and shown_button(tab) == "Toss"
 }
 
 test "a skip that's held until the coin has landed throws nothing, and the next click throws" {
@@ -65,13 +68,13 @@ test "a skip that's held until the coin has landed throws nothing, and the next 
   wait(5s)
   expect shown_tally(tab) == "Heads 1, Tails 0, Edge 0, 4.9% charted"
   tab.click("Toss it again")
-  expect tab.texts(css(".toss")) == ["Skip to the end"]
+  expect shown_button(tab) == "Skip to the end"
 }
 
 test "with no coin in the air, one click throws a speed that has just been typed" {
   set_time_limit(2m)
   tab = open_game()
-  tab.type("Speed in m/s", "1.2")
+  tab.type(speed_field, "1.2")
   tab.click("Toss")
   wait(5s)
   expect shown_settings(tab) == "1.200 2000" and shown_verdict(tab)[0] == "Tails"
@@ -83,12 +86,12 @@ type Presser = mouse | finger | space | enter
 fn begin_press(tab: BrowserTab, presser: Presser) {
   match presser {
     :mouse => {
-      tab.hover(css(".toss"))
+      tab.hover(toss_button)
       tab.pointer_down()
     }
-    :finger => tab.finger_down(css(".toss"), 100.0, 20.0)
+    :finger => tab.finger_down(toss_button, 100.0, 20.0)
     :space | :enter => {
-      tab.focus(css(".toss"))
+      tab.focus(toss_button)
       tab.key_down(presser.name)
     }
   }
@@ -140,15 +143,15 @@ test "a setting that's typed before a click or a tap is for the next toss that's
   presser = each(Presser.mouse, Presser.finger)
   tab = open_game()
   for (field, typed, label_after) in [
-    ("Speed in m/s", "1.2", "Skip to the end"),
-    ("Spin in °/s", "900", "Toss"),
-    ("Spin in °/s", "1000", "Skip to the end"),
-    ("Speed in m/s", "1.6", "Toss"),
+    (speed_field, "1.2", "Skip to the end"),
+    (spin_field, "900", "Toss"),
+    (spin_field, "1000", "Skip to the end"),
+    (speed_field, "1.6", "Toss"),
   ] {
     tab.type(field, typed)
     begin_press(tab, presser)
     end_press(tab, presser)
-    expect (typed, tab.texts(css(".toss"))[0]) == (typed, label_after)
+    expect (typed, shown_button(tab)) == (typed, label_after)
   }
 
   expect saved_tosses(tab) == ["felt 1200 2000 heads", "felt 1200 1000 heads"]
@@ -164,7 +167,7 @@ test "a skip that's given up doesn't use up the next press, of any kind" {
     begin_press(tab, given_up)
     match given_up {
       :mouse => tab.point_at(css("h1"), 5.0, 5.0)
-      :finger => tab.finger_move(css(".toss"), 100.0, 90.0)
+      :finger => tab.finger_move(toss_button, 100.0, 90.0)
       else => tab.focus(css("#map"))
     }
 
@@ -186,7 +189,7 @@ test "a press that begins as a skip throws no handful, and the next press throws
 
   // The hand is chosen by whatever isn't holding the button.
   if presser is :mouse | :finger { tab.press_in("Shaky", "enter") } else { tab.click("Shaky") }
-  expect tab.texts(css(".toss")) == ["Toss a handful"]
+  expect shown_button(tab) == "Toss a handful"
   end_press(tab, presser)
   expect saved_tosses(tab) == ["felt 2400 2000 heads"]
 

@@ -1,7 +1,8 @@
 import test_tabs { BrowserTab, css, wait }
 import ./helpers {
-  aim_at, open_game, saved_tosses, shown_hand, shown_handful, shown_streak, shown_tally,
-  shown_verdict, toss_at, toss_handful, toss_quickly,
+  aim_at, click_in_place, open_game, point_to, saved_tosses, shown_button, shown_hand,
+  shown_handful, shown_streak, shown_tally, shown_verdict, speed_field, speed_slider, spin_field,
+  toss_at, toss_handful, toss_quickly,
 }
 
 with test_tabs
@@ -43,7 +44,7 @@ test "an edge is announced only once the coin is at rest, at any frame rate" {
   tab = open_game()
   tab.set_frame_rate(each(11, 60))
   tab.click("Slow motion")
-  tab.type("Speed in m/s", "2.319")
+  tab.type(speed_field, "2.319")
   tab.click("Toss")
   wait(Duration.from_ms((seconds * 1000.0).to_int_clamped()))
   expect shown_verdict(tab).is_empty()
@@ -79,18 +80,16 @@ type Change =
 fn make_change(tab: BrowserTab, change: Change) {
   match change {
     :surface => tab.click("Wood")
-    :slider => tab.type(css("input[aria-label=Speed]"), "2319")
+    :slider => tab.type(speed_slider, "2319")
     :field => {
-      tab.type("Spin in °/s", "900")
+      tab.type(spin_field, "900")
       tab.press("enter")
     }
     :button => tab.click("Spin up")
     :arrow_key => tab.press_in(css("#map"), "left")
     :map_click => {
-      (x, y) = helpers.map_point(tab, 1200, 2000)
-      tab.point_at(css("#map"), x, y)
-      tab.pointer_down()
-      tab.pointer_up()
+      point_to(tab, 1200, 2000)
+      click_in_place(tab)
     }
     :medal => tab.click("Set up your edge on stone")
     :call => tab.click("No call")
@@ -120,14 +119,14 @@ test "whatever is changed in midair, the coin lands once, as it was thrown and c
   toss_at(tab, 2562, "Call heads")
   tab.click("Felt")
   toss_at(tab, 1200, "Call heads")
-  tab.type(css("input[aria-label=Speed]"), "2400")
+  tab.type(speed_slider, "2400")
   earlier = saved_tosses(tab)
   tab.click("Toss")
   wait(300ms)
   expect saved_tosses(tab) == earlier
 
   make_change(tab, change)
-  expect tab.texts(css(".toss")) == ["Toss"] and shown_verdict(tab).is_empty()
+  expect shown_button(tab) == "Toss" and shown_verdict(tab).is_empty()
   wait(3s)
   expect saved_tosses(tab) == earlier + ["felt 2400 2000 heads"]
   toss_quickly(tab)
@@ -136,23 +135,23 @@ test "whatever is changed in midair, the coin lands once, as it was thrown and c
 
 test "choosing what's already chosen leaves the coin in the air" {
   tab = open_game()
-  tab.type(css("input[aria-label=Speed]"), "4000")
+  tab.type(speed_slider, "4000")
   tab.click("Toss")
   for label in ["Felt", "Call heads", "Speed up"] { tab.click(label) }
-  expect tab.texts(css(".toss")) == ["Skip to the end"] and saved_tosses(tab).is_empty()
+  expect shown_button(tab) == "Skip to the end" and saved_tosses(tab).is_empty()
 }
 
 test "a reload in midair doesn't take back a wrong call" {
   set_time_limit(2m)
   tab = open_game()
   toss_at(tab, 2500, "Call heads")
-  tab.type(css("input[aria-label=Speed]"), "1200")
+  tab.type(speed_slider, "1200")
   tab.click("Toss")
   wait(500ms)
-  expect tab.texts(css(".badge"))[0] == "1/3"
+  expect shown_streak(tab) == "1/3"
   tab.reload()
-  expect helpers.shown_tally(tab) == "Heads 1, Tails 1, Edge 0, 4.9% charted"
-  expect tab.texts(css(".badge"))[0] == "0/3"
+  expect shown_tally(tab) == "Heads 1, Tails 1, Edge 0, 4.9% charted"
+  expect shown_streak(tab) == "0/3"
 }
 
 type Exit = reload | other_address | close | hide

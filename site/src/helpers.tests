@@ -2,7 +2,16 @@
 // 3.7 to 4 land tails, 1.4 to 1.8 and 2.4 to 2.7 land heads, and 2.317 to 2.321 land on the edge.
 import json
 import test_tabs { BrowserTab, css, open_blank_tab, open_tab }
+import ./launch { Surface }
 import ./save { Saved }
+
+pub const speed_slider = css("input[aria-label=Speed]")
+pub const spin_slider = css("input[aria-label=Spin]")
+pub const speed_field = "Speed in m/s"
+pub const spin_field = "Spin in °/s"
+pub const toss_button = css(".toss")
+
+// Opening the page
 
 pub fn open_game() -> BrowserTab {
   tab = open_tab("/")
@@ -19,26 +28,59 @@ pub fn open_on_phone(width: Int, height: Int) -> BrowserTab {
   tab
 }
 
+pub fn open_save(text: Str) -> BrowserTab {
+  tab = open_game()
+  reload_with_save(tab, text)
+  tab
+}
+
+// Playing
+
 pub fn toss_quickly(tab: BrowserTab) {
-  tab.click(css("button.toss"))
+  tab.click(toss_button)
   tab.click("Skip to the end")
 }
 
 pub fn toss_at(tab: BrowserTab, speed: Int, call: Str) {
-  tab.type(css("input[aria-label=Speed]"), "{speed}")
+  tab.type(speed_slider, "{speed}")
   tab.click(call)
   toss_quickly(tab)
 }
 
 pub fn aim_at(tab: BrowserTab, speed: Int, spin: Int) {
-  tab.type(css("input[aria-label=Speed]"), "{speed}")
-  tab.type(css("input[aria-label=Spin]"), "{spin}")
+  tab.type(speed_slider, "{speed}")
+  tab.type(spin_slider, "{spin}")
 }
 
 pub fn toss_handful(tab: BrowserTab, hand: Str) {
   tab.click(hand)
   tab.click("Toss a handful")
 }
+
+// A medal has its surface's title too.
+pub fn choose_surface(tab: BrowserTab, surface: Surface) {
+  tab.click(css(".segmented button", text: surface.title))
+}
+
+pub fn zoom_right_in(tab: BrowserTab) {
+  for _ in 0..6 { tab.click("Zoom in") }
+}
+
+pub fn start_over(tab: BrowserTab) {
+  tab.click("Start over")
+  tab.click("Erase")
+}
+
+// Pressing
+
+pub fn click_in_place(tab: BrowserTab) {
+  tab.pointer_down()
+  tab.pointer_up()
+}
+
+// Reading the page
+
+pub fn shown_button(tab: BrowserTab) -> Text { tab.texts(toss_button).join(", ") }
 
 pub fn shown_handful(tab: BrowserTab) -> Text {
   tab.texts(css(".verdict strong, .verdict li, .verdict p")).join(", ")
@@ -52,8 +94,12 @@ pub fn shown_streak(tab: BrowserTab) -> Text { tab.texts(css(".badge"))[0] }
 
 pub fn shown_verdict(tab: BrowserTab) -> List<Text> { tab.texts(css(".verdict > *")) }
 
+pub fn shown_tally(tab: BrowserTab) -> Text { tab.texts(css(".key li, .charted")).join(", ") }
+
+pub fn shown_notice(tab: BrowserTab) -> Text { tab.texts(css(".save-notice")).join("") }
+
 pub fn shown_settings(tab: BrowserTab) -> Text {
-  "{tab.value("Speed in m/s")} {tab.value("Spin in °/s")}"
+  "{tab.value(speed_field)} {tab.value(spin_field)}"
 }
 
 pub fn shown_readout(tab: BrowserTab) -> Text { tab.texts(css(".readout"))[0] }
@@ -63,15 +109,18 @@ pub fn read_settings(tab: BrowserTab) -> Text {
   shown_readout(tab).cut_text("°/s").0.replace(" m/s,", "")
 }
 
-pub fn click_in_place(tab: BrowserTab) {
-  tab.pointer_down()
-  tab.pointer_up()
-}
+pub fn met_challenges(tab: BrowserTab) -> List<Text> { tab.texts(css(".met strong")) }
+
+pub fn won_medals(tab: BrowserTab) -> List<Text> { tab.texts(css(".won")) }
 
 pub fn are_apart(tab: BrowserTab, first: Str, second: Str) -> Bool {
   (a, b) = (tab.bounding_box(css(first)), tab.bounding_box(css(second)))
   a.x + a.width <= b.x or b.x + b.width <= a.x or a.y + a.height <= b.y or b.y + b.height <= a.y
 }
+
+// The map
+
+pub fn speed_ticks(tab: BrowserTab) -> Text { tab.texts(css(".speed-axis .tick")).join(" ") }
 
 // Where a launch is on the whole map, in pixels.
 pub fn map_point(tab: BrowserTab, speed: Int, spin: Int) -> (F64, F64) {
@@ -100,10 +149,24 @@ pub fn map_pixel(tab: BrowserTab, x: F64, y: F64) -> Text {
   }
 }
 
-pub fn shown_tally(tab: BrowserTab) -> Text { tab.texts(css(".key li, .charted")).join(", ") }
+// The save
+
+pub fn save_of(throws: [Text]) -> Text { `{"attempts":[` + throws.join(",") + "]}" }
+
+// The page hears of this as it would of another window's save.
+pub fn store_save(tab: BrowserTab, text: Str, is_heard: Bool = true) {
+  tab.store(:local, "journal", text, is_heard: is_heard)
+}
+
+pub fn reload_with_save(tab: BrowserTab, text: Str) {
+  store_save(tab, text)
+  tab.reload()
+}
+
+pub fn saved_text(tab: BrowserTab) -> Text? { tab.stored(:local, "journal") }
 
 pub fn saved_tosses(tab: BrowserTab) -> List<Text> {
-  text = tab.stored(:local, "journal") else return []
+  text = saved_text(tab) else return []
   json.decode<Saved>(text).attempts.map(it => {
     launch = it.launch else it.aim else panic("a throw has its settings")
     hand = if it.hand is some(chosen) { " {chosen.name}" } else { "" }

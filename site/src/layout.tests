@@ -2,7 +2,8 @@
 import random
 import test_tabs { BoundingBox, BrowserTab, becomes_true, css, wait }
 import ./helpers {
-  aim_at, are_apart, open_game, open_on_phone, shown_handful, shown_verdict, toss_quickly,
+  aim_at, are_apart, open_game, open_on_phone, shown_handful, shown_verdict, toss_button,
+  toss_quickly,
 }
 
 with test_tabs
@@ -20,10 +21,10 @@ type Side = top | bottom
 
 // Scrolls until the toss button is at that side of the screen, or as near as it goes.
 fn scroll_button_to(tab: BrowserTab, screen: Screen, side: Side) {
-  tab.hover(css(".toss"))
-  button = tab.bounding_box(css(".toss"))
+  tab.hover(toss_button)
+  button = tab.bounding_box(toss_button)
   wanted = if side == :top { 0.0 } else { F64(screen.height) - button.height }
-  tab.scroll_by(css(".toss"), 0.0, button.y - wanted)
+  tab.scroll_by(toss_button, 0.0, button.y - wanted)
   wait(500ms)
 }
 
@@ -50,7 +51,7 @@ test "on a phone, the stage and the button are in view for a toss, and then so i
   tab.click("Slow motion")
   for side in Side.all {
     scroll_button_to(tab, screen, side)
-    tab.tap(css(".toss"))
+    tab.tap(toss_button)
     expect tab.is_visible("Skip to the end")
     expect (side, out_of_view(tab, screen, [".stage", ".toss"])) == (side, [])
     expect becomes_true(2s, () => tab.is_visible("Toss it again"))
@@ -120,9 +121,9 @@ test "a throw that's already in view scrolls nothing" {
   screen = each(phones[0], phones[1], Screen { width: 1280, height: 800 })
   tab = open_on_phone(screen.width, screen.height)
   scroll_button_to(tab, screen, :bottom)
-  before = tab.bounding_box(css(".toss"))
+  before = tab.bounding_box(toss_button)
   for _ in 0..2 {
-    tab.tap(css(".toss"))
-    expect tab.bounding_box(css(".toss")) == before
+    tab.tap(toss_button)
+    expect tab.bounding_box(toss_button) == before
   }
 }

@@ -1,3 +1,5 @@
+import ./helpers { save_of }
+
 test "a toss counts exactly when both of its settings are in range" (
   tosses: List<(Attempt, i16, i16)>,
 ) {
@@ -59,13 +61,12 @@ test "tosses are saved as they always were, and handfuls among them with no resu
   toss = Throw.single(Attempt { surface: :felt, launch, call: :heads })
   handful = Throw.handful(Handful { surface: :felt, aim: launch, hand: :wild, call: :edge })
   expect write(Reading { attempts: [toss, handful, toss] })
-    == `{"attempts":[` + [saved_toss, saved_handful, saved_toss].join(",") + "]}"
+    == save_of([saved_toss, saved_handful, saved_toss])
 }
 
 test "beside a damaged entry, tosses and handfuls are all kept in order" (throws: List<Throw>) {
   entries = throws.map(throw => json.encode(pack(throw))) + ["7"]
-  expect read(`{"attempts":[` + entries.join(",") + "]}")
-    == Reading { attempts: throws, damage: Damage.tosses(1) }
+  expect read(save_of(entries)) == Reading { attempts: throws, damage: Damage.tosses(1) }
 }
 
 test "a damaged handful is one damaged toss, and is never read as a single one" {
@@ -80,6 +81,6 @@ test "a damaged handful is one damaged toss, and is never read as a single one" 
     ("call", "cell"),
   )
 
-  saved = read(`{"attempts":[` + saved_handful.replace(sound, damaged) + "]}")
+  saved = read(save_of([saved_handful.replace(sound, damaged)]))
   expect saved == Reading { damage: Damage.tosses(1) }
 }

@@ -2,8 +2,9 @@ import json
 import random
 import test_tabs { BrowserTab, css, wait }
 import ./helpers {
-  map_shows, open_game, saved_tosses, shown_handful, shown_streak, shown_tally, shown_verdict,
-  toss_at, toss_handful,
+  choose_surface, map_shows, met_challenges, open_game, open_save, reload_with_save, save_of,
+  saved_text, saved_tosses, shown_handful, shown_notice, shown_streak, shown_tally, shown_verdict,
+  speed_field, start_over, store_save, toss_at, toss_button, toss_handful, won_medals,
 }
 import ./journal { Attempt }
 import ./launch { Launch, Surface }
@@ -20,13 +21,13 @@ test "the dots, patches and medals are back after a reload" {
   tab.reload()
   wait(1s)
   expect shown_tally(tab) == "Heads 1, Tails 0, Edge 1, 4.9% charted"
-  expect map_shows(tab, 2150, 2000) == "tails" and tab.texts(css(".won")) == ["Felt"]
+  expect map_shows(tab, 2150, 2000) == "tails" and won_medals(tab) == ["Felt"]
 }
 
 test "two tabs that toss at once keep both tosses, and each announces its own" {
   set_time_limit(2m)
   (first, second) = (open_game(), open_game())
-  second.type("Speed in m/s", "1.2")
+  second.type(speed_field, "1.2")
   first.click("Toss")
   second.click("Toss")
   wait(3s)
@@ -44,8 +45,7 @@ test "starting over asks first, and erases a toss that's in the air too" {
   expect shown_tally(tab) == "Heads 1, Tails 0, Edge 0, 4.9% charted"
 
   tab.click("Toss it again")
-  tab.click("Start over")
-  tab.click("Erase")
+  start_over(tab)
   wait(3s)
   expect shown_tally(tab) == nothing_yet and map_shows(tab, 2150, 2000) == "blank"
 
@@ -65,23 +65,11 @@ test "play goes on when storage is full" {
 test "a saved toss that's out of range leaves no dot" {
   tab = open_game()
   for (speed, tally) in [(1200, "Heads 0, Tails 1, Edge 0, 0.0% charted"), (9, nothing_yet)] {
-    text = `{"attempts":[{"surface":"felt","launch":{"speed":SPEED,"spin":2000},"call":null}]}`
-    tab.store(:local, "journal", text.replace("SPEED", "{speed}"))
-    tab.reload()
+    text = save_of([`{"surface":"felt","launch":{"speed":SPEED,"spin":2000},"call":null}`])
+    reload_with_save(tab, text.replace("SPEED", "{speed}"))
     expect shown_tally(tab) == tally
   }
 }
-
-fn save_of(entries: [Text]) -> Text { `{"attempts":[` + entries.join(",") + "]}" }
-
-fn open_save(text: Str) -> BrowserTab {
-  tab = open_game()
-  tab.store(:local, "journal", text)
-  tab.reload()
-  tab
-}
-
-fn shown_notice(tab: BrowserTab) -> Text { tab.texts(css(".save-notice")).join("") }
 
 fn stored_texts(tab: BrowserTab) -> List<Text> {
   tab.stored_keys(:local).filter_map(key => tab.stored(:local, key))
@@ -99,7 +87,7 @@ test "one damaged toss is reported until the next toss, and the others count" {
   tab = open_save(save_of([heads_on_felt, damaged, edge_on_stone]))
   for _ in 0..2 {
     expect shown_tally(tab) == "Heads 1, Tails 0, Edge 0, 4.9% charted"
-    expect tab.texts(css(".won")) == ["Stone"] and tab.texts(css(".badge"))[0] == "2/3"
+    expect won_medals(tab) == ["Stone"] and shown_streak(tab) == "2/3"
     expect shown_notice(tab) == one_toss_lost
     tab.reload()
   }
@@ -109,7 +97,7 @@ test "one damaged toss is reported until the next toss, and the others count" {
   tab.reload()
   expect shown_notice(tab) == ""
   expect tab.texts(css(".key li, .won")) == ["Heads 1", "Tails 1", "Edge 0", "Stone"]
-  expect tab.texts(css(".met strong")).has("Call three in a row")
+  expect met_challenges(tab).has("Call three in a row")
 }
 
 test "a save that isn't a list of tosses is reported, and starting over erases it" {
@@ -120,8 +108,7 @@ test "a save that isn't a list of tosses is reported, and starting over erases i
   tab.click("Cancel")
   expect stored_texts(tab) == ["oops"] and shown_notice(tab) == whole_save_lost
 
-  tab.click("Start over")
-  tab.click("Erase")
+  start_over(tab)
   for _ in 0..2 {
     expect not stored_texts(tab).any(text => text.contains("oops"))
     expect shown_notice(tab) == "" and tab.is_disabled("Start over")
@@ -130,7 +117,7 @@ test "a save that isn't a list of tosses is reported, and starting over erases i
 }
 
 // Each of these tosses was called right, and lands unlike all four of its neighbors.
-const old_attempts = [
+const old_attempts: List<Text> = [
   `{"surface":"felt","launch":{"speed":3892,"spin":3900},"call":"heads"}`,
   `{"surface":"wood","launch":{"speed":3921,"spin":3900},"call":"heads"}`,
   `{"surface":"stone","launch":{"speed":3888,"spin":3900},"call":"heads"}`,
@@ -143,12 +130,10 @@ const old_attempts = [
 
 test "a journal from the first version keeps its dots, patches and medals" {
   set_time_limit(2m)
-  tab = open_game()
-  tab.store(:local, "journal", `{"attempts":[` + old_attempts.join(",") + "]}")
-  tab.reload()
-  expect tab.texts(css(".won")) == ["Felt", "Wood", "Stone"]
-  tallies = ["Felt", "Wood", "Stone"].map(surface => {
-    tab.click(css(".segmented button", text: surface))
+  tab = open_save(save_of(old_attempts))
+  expect won_medals(tab) == ["Felt", "Wood", "Stone"]
+  tallies = Surface.all.map(surface => {
+    choose_surface(tab, surface)
     shown_tally(tab)
   })
 
@@ -177,7 +162,7 @@ fn damaged_entries() -> List<Text> {
 
 fn shown_progress(tab: BrowserTab) -> List<Text> {
   tab.texts(css(".met strong, .badge, .won")) + Surface.all.map(surface => {
-    tab.click(css(".segmented button", text: surface.title))
+    choose_surface(tab, surface)
     shown_tally(tab)
   })
 }
@@ -195,8 +180,7 @@ test "whatever is damaged and wherever it is, the game goes as if those tosses w
   tosses = saved_tosses(tab)
 
   for entry in damaged_entries() { entries.insert(rng.below(entries.size + 1), entry) }
-  tab.store(:local, "journal", save_of(entries))
-  tab.reload()
+  reload_with_save(tab, save_of(entries))
   expect shown_progress(tab) == progress
   expect shown_notice(tab) == "25 tosses couldn't be read from your save, and won't count."
   toss_at(tab, 1200, "No call")
@@ -208,9 +192,9 @@ test "the notice fits a phone, and goes as the coin is thrown, without moving th
   tab = open_save(save_of([too_slow]))
   tab.resize(340, 700)
   expect shown_notice(tab) == one_toss_lost and not tab.overflows_horizontally(css("html"))
-  button = tab.bounding_box(css(".toss"))
+  button = tab.bounding_box(toss_button)
   tab.press("f")
-  expect shown_notice(tab) == "" and tab.bounding_box(css(".toss")) == button
+  expect shown_notice(tab) == "" and tab.bounding_box(toss_button) == button
 }
 
 test "every damaged save is kept through later tosses, until the player starts over" {
@@ -221,7 +205,7 @@ test "every damaged save is kept through later tosses, until the player starts o
   tab.click("Sound")
   expect shown_notice(tab) == "" and tab.is_disabled("Start over")
   for text in saves {
-    tab.store(:local, "journal", text)
+    store_save(tab, text)
     expect (text, shown_notice(tab)) == (text, whole_save_lost)
     expect shown_tally(tab) == nothing_yet
     toss_at(tab, 1200, "No call")
@@ -229,8 +213,7 @@ test "every damaged save is kept through later tosses, until the player starts o
   }
 
   expect saves.all(text => stored_texts(tab).has(text))
-  tab.click("Start over")
-  tab.click("Erase")
+  start_over(tab)
   expect stored_texts(tab) == [save_of([]), "false"]
 }
 
@@ -242,8 +225,7 @@ test "starting over is available when a copy of a damaged save is all that there
     expect tab.is_enabled("Start over")
     tab.reload()
     expect shown_notice(tab) == ""
-    tab.click("Start over")
-    tab.click("Erase")
+    start_over(tab)
     expect tab.stored(:local, key) is none and tab.is_disabled("Start over")
   }
 }
@@ -252,7 +234,7 @@ test "two tabs that toss at once over a damaged save keep its readable tosses, o
   set_time_limit(2m)
   (first, second) = (open_game(), open_game())
   toss_at(first, 1200, "No call")
-  first.store(:local, "journal", save_of([too_slow, edge_on_stone]), is_heard: each(true, false))
+  store_save(first, save_of([too_slow, edge_on_stone]), is_heard: each(true, false))
   first.click("Toss it again")
   second.click("Toss")
   wait(3s)
@@ -274,8 +256,7 @@ test "when storage is full, a damaged save can still be played on from, and eras
   expect shown_tally(tab) == "Heads 1, Tails 2, Edge 0, 4.9% charted"
   expect stored_texts(tab) == [text] and shown_notice(tab) == ""
 
-  tab.click("Start over")
-  tab.click("Erase")
+  start_over(tab)
   expect not stored_texts(tab).has(text)
   toss_at(tab, 1200, "No call")
   expect shown_tally(tab) == "Heads 0, Tails 1, Edge 0, 0.0% charted"
@@ -297,10 +278,8 @@ test "in the browser too, saved tosses all over each map land as they always hav
     }
   }
 
-  tab = open_game()
-  tab.store(:local, "journal", save_of(attempts.map(attempt => json.encode(attempt))))
-  tab.reload()
-  tab.click(css(".segmented button", text: surface.title))
+  tab = open_save(save_of(attempts.map(attempt => json.encode(attempt))))
+  choose_surface(tab, surface)
   expect shown_tally(tab) == tally
 }
 
@@ -312,9 +291,8 @@ test "a handful of an unknown hand is one damaged toss, and a new handful ends t
   toss_at(tab, 2400, "Call heads")
   expect shown_tally(tab) == "Heads 1, Tails 0, Edge 0, 3.1% charted"
 
-  damaged = (tab.stored(:local, "journal") else "").replace("shaky", "clumsy")
-  tab.store(:local, "journal", damaged)
-  tab.reload()
+  damaged = (saved_text(tab) else "").replace("shaky", "clumsy")
+  reload_with_save(tab, damaged)
   expect shown_notice(tab) == one_toss_lost and shown_streak(tab) == "1/3"
   expect shown_tally(tab) == "Heads 1, Tails 0, Edge 0, 4.9% charted"
 
@@ -335,8 +313,7 @@ test "a handful reaches another window, even while its coin is in the air, and e
     expect shown_tally(tab) == "Heads 1, Tails 0, Edge 0, 3.1% charted"
   }
 
-  second.click("Start over")
-  second.click("Erase")
+  start_over(second)
   wait(100ms)
   expect shown_handful(first) == "" and first.is_disabled("Start over")
   toss_at(second, 2400, "Call heads")

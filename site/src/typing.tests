@@ -3,26 +3,21 @@ import test_tabs { BrowserTab, css, wait }
 import ./helpers {
   aim_at, click_in_place, map_point, open_game, open_on_phone, point_to, read_settings,
   saved_tosses, shown_readout, shown_settings, shown_streak, shown_tally, shown_verdict,
-  toss_quickly,
+  speed_field, speed_slider, speed_ticks, spin_field, spin_slider, toss_button, toss_quickly,
 }
 import ./launch { speed_text }
 
 with test_tabs
 
-const speed_field = "Speed in m/s"
-const spin_field = "Spin in °/s"
-
-fn slider(name: Str) -> Text { css("input[aria-label={name}]") }
-
-fn slider_setting(tab: BrowserTab, name: Str) -> Int {
-  tab.value(slider(name)).to_int() else panic("a slider holds a number")
+fn slider_setting(tab: BrowserTab, slider: Str) -> Int {
+  tab.value(slider).to_int() else panic("a slider holds a number")
 }
 
 // Moves a finger along a slider, between two shares of its length. The focus stays where it was.
-fn slide_finger(tab: BrowserTab, name: Str, from: F64, to: F64) {
-  box = tab.bounding_box(slider(name))
-  tab.finger_down(slider(name), from * box.width, box.height / 2.0)
-  tab.finger_move(slider(name), to * box.width, box.height / 2.0)
+fn slide_finger(tab: BrowserTab, slider: Str, from: F64, to: F64) {
+  box = tab.bounding_box(slider)
+  tab.finger_down(slider, from * box.width, box.height / 2.0)
+  tab.finger_move(slider, to * box.width, box.height / 2.0)
   tab.finger_up()
 }
 
@@ -32,7 +27,7 @@ fn tap_at(tab: BrowserTab, target: Str, x: F64, y: F64) {
 }
 
 fn tap_toss_and_skip(tab: BrowserTab) {
-  for target in [css(".toss"), "Skip to the end"] { tab.tap(target) }
+  for target in [toss_button, "Skip to the end"] { tab.tap(target) }
 }
 
 test "a finger on the slider replaces a typed speed, in the field and in the toss" {
@@ -40,8 +35,8 @@ test "a finger on the slider replaces a typed speed, in the field and in the tos
   tab = open_on_phone(390, 800)
   toss_quickly(tab)
   tab.type(speed_field, "1.2")
-  slide_finger(tab, "Speed", 0.3, 0.53)
-  speed = slider_setting(tab, "Speed")
+  slide_finger(tab, speed_slider, 0.3, 0.53)
+  speed = slider_setting(tab, speed_slider)
   expect 2450 <= speed <= 2600
   expect shown_settings(tab) == "{speed_text(speed)} 2000"
   expect shown_readout(tab) == "{speed_text(speed)} m/s, 2000°/s: Heads"
@@ -56,13 +51,13 @@ test "a finger on the spin's slider replaces a typed spin, and keeps a typed spe
   tab = open_on_phone(390, 800)
   toss_quickly(tab)
   tab.type(spin_field, "1000")
-  slide_finger(tab, "Spin", 0.4, 0.65)
-  first = slider_setting(tab, "Spin")
+  slide_finger(tab, spin_slider, 0.4, 0.65)
+  first = slider_setting(tab, spin_slider)
   expect first > 2000 and shown_settings(tab) == "2.400 {first}"
 
   tab.type(speed_field, "1.2")
-  slide_finger(tab, "Spin", 0.65, 0.9)
-  second = slider_setting(tab, "Spin")
+  slide_finger(tab, spin_slider, 0.65, 0.9)
+  second = slider_setting(tab, spin_slider)
   tap_toss_and_skip(tab)
   expect second > first and saved_tosses(tab)[1] == "felt 1200 {second} heads"
 }
@@ -83,8 +78,8 @@ test "a click on the slider's track sets the same speed, whether or not a typed 
   toss_quickly(tab)
   tab.type(speed_field, "1.2")
   if each(true, false) { tab.press("enter") }
-  box = tab.bounding_box(slider("Speed"))
-  tab.point_at(slider("Speed"), 0.8 * box.width, box.height / 2.0)
+  box = tab.bounding_box(speed_slider)
+  tab.point_at(speed_slider, 0.8 * box.width, box.height / 2.0)
   click_in_place(tab)
   expect shown_settings(tab) == "3.395 2000"
 }
@@ -131,21 +126,21 @@ fn press_along(tab: BrowserTab, pointer: Pointer, target: Str, from: F64, to: F6
 type Effect = replaces | adds_one | keeps
 
 // Each slider's thumb starts at its middle, and so does the map's dot.
-table Gesture   | target: Str                | from: F64 | to: F64 | on_speed: Effect | on_spin: Effect {
-  speed_track   | "[aria-label=Speed]"       | 0.8       | 0.8     | :replaces        | :keeps
-  speed_thumb   | "[aria-label=Speed]"       | 0.5       | 0.5     | :replaces        | :keeps
-  speed_drag    | "[aria-label=Speed]"       | 0.5       | 0.2     | :replaces        | :keeps
-  spin_track    | "[aria-label=Spin]"        | 0.8       | 0.8     | :keeps           | :replaces
-  spin_drag     | "[aria-label=Spin]"        | 0.5       | 0.2     | :keeps           | :replaces
-  speed_up      | "[aria-label='Speed up']"  | 0.5       | 0.5     | :adds_one        | :keeps
-  spin_up       | "[aria-label='Spin up']"   | 0.5       | 0.5     | :keeps           | :adds_one
-  dot           | "#map"                     | 0.5       | 0.5     | :replaces        | :replaces
-  open_map      | "#map"                     | 0.3       | 0.3     | :replaces        | :replaces
-  map_drag      | "#map"                     | 0.3       | 0.6     | :keeps           | :keeps
-  tray_coin     | "#coin-14"                 | 0.5       | 0.5     | :replaces        | :replaces
-  given_up_coin | "#coin-14"                 | 0.5       | 3.5     | :keeps           | :keeps
-  medal         | ".won"                     | 0.5       | 0.5     | :replaces        | :replaces
-  call          | "[aria-label='Call edge']" | 0.5       | 0.5     | :keeps           | :keeps
+table Gesture   | target: Str     | from: F64 | to: F64 | on_speed: Effect | on_spin: Effect {
+  speed_track   | speed_slider    | 0.8       | 0.8     | :replaces        | :keeps
+  speed_thumb   | speed_slider    | 0.5       | 0.5     | :replaces        | :keeps
+  speed_drag    | speed_slider    | 0.5       | 0.2     | :replaces        | :keeps
+  spin_track    | spin_slider     | 0.8       | 0.8     | :keeps           | :replaces
+  spin_drag     | spin_slider     | 0.5       | 0.2     | :keeps           | :replaces
+  speed_up      | "Speed up"      | 0.5       | 0.5     | :adds_one        | :keeps
+  spin_up       | "Spin up"       | 0.5       | 0.5     | :keeps           | :adds_one
+  dot           | css("#map")     | 0.5       | 0.5     | :replaces        | :replaces
+  open_map      | css("#map")     | 0.3       | 0.3     | :replaces        | :replaces
+  map_drag      | css("#map")     | 0.3       | 0.6     | :keeps           | :keeps
+  tray_coin     | css("#coin-14") | 0.5       | 0.5     | :replaces        | :replaces
+  given_up_coin | css("#coin-14") | 0.5       | 3.5     | :keeps           | :keeps
+  medal         | css(".won")     | 0.5       | 0.5     | :replaces        | :replaces
+  call          | "Call edge"     | 0.5       | 0.5     | :keeps           | :keeps
 }
 
 // Puts a tray on the stage, and zooms in on the aim, which is the middle of both settings.
@@ -156,7 +151,7 @@ fn set_the_scene(tab: BrowserTab) {
 }
 
 fn slider_settings(tab: BrowserTab) -> (Int, Int) {
-  (slider_setting(tab, "Speed"), slider_setting(tab, "Spin"))
+  (slider_setting(tab, speed_slider), slider_setting(tab, spin_slider))
 }
 
 // What a gesture chooses is learned by making it with nothing typed.
@@ -171,13 +166,13 @@ test "whatever follows typing, each setting is the last one chosen, and is shown
   }
 
   set_the_scene(tab)
-  press_along(tab, pointer, css(gesture.target), gesture.from, gesture.to)
+  press_along(tab, pointer, gesture.target, gesture.from, gesture.to)
   untyped = slider_settings(tab)
 
   for field in [speed_field, spin_field] {
     set_the_scene(tab)
     tab.type(field, if field == speed_field { "3.500" } else { "3500" })
-    press_along(tab, pointer, css(gesture.target), gesture.from, gesture.to)
+    press_along(tab, pointer, gesture.target, gesture.from, gesture.to)
     (speed, spin) = match (field == speed_field, gesture.on_speed, gesture.on_spin) {
       (true, :keeps, _) => (3500, untyped.1)
       (true, :adds_one, _) => (3501, untyped.1)
@@ -189,7 +184,7 @@ test "whatever follows typing, each setting is the last one chosen, and is shown
     expect (gesture, shown_settings(tab)) == (gesture, "{speed_text(speed)} {spin}")
 
     earlier = saved_tosses(tab).size
-    press_along(tab, pointer, css(".toss"), 0.5, 0.5)
+    press_along(tab, pointer, toss_button, 0.5, 0.5)
     if tab.is_visible("Skip to the end") { tab.press("f") }
     expect saved_tosses(tab)[earlier].starts_with("felt {speed} {spin} ")
     expect slider_settings(tab) == (speed, spin)
@@ -237,7 +232,7 @@ test "zooming in after typing centers the map on what was typed" {
   tab = open_game()
   tab.type(speed_field, "2.9")
   tab.click("Zoom in")
-  expect tab.texts(css(".speed-axis .tick")) == ["2.5", "3", "3.5"]
+  expect speed_ticks(tab) == "2.5 3 3.5"
 }
 
 test "after typing and a drag of the map, a click still aims at what the readout shows" {
@@ -256,7 +251,7 @@ test "text that isn't a number is replaced without a warning by a later choice" 
   tab = open_game()
   warning = "Speed has to be a number, so it's still 2.400 m/s."
   tab.type(speed_field, "fast")
-  press_along(tab, :mouse, slider("Speed"), 0.5, 0.5)
+  press_along(tab, :mouse, speed_slider, 0.5, 0.5)
   expect shown_settings(tab) == "2.400 2000" and not tab.is_visible(warning)
   tab.type(speed_field, "fast")
   toss_quickly(tab)

@@ -1,5 +1,8 @@
 import test_tabs { css, wait }
-import ../helpers { map_pixel, map_shows, open_game, shown_settings, toss_at, toss_quickly }
+import ../helpers {
+  click_in_place, map_pixel, map_point, map_shows, open_game, shown_settings, speed_slider, toss_at,
+  toss_quickly, zoom_right_in,
+}
 import ../launch { Launch }
 import ../patch { Patch }
 import ./region { Region }
@@ -38,7 +41,7 @@ test "showing the samples dims a stripe between them" {
   expect map_shows(tab, 2672, 1872) == "heads"
   tab.click("Show samples")
   wait(100ms)
-  (x, y) = helpers.map_point(tab, 2672, 1872)
+  (x, y) = map_point(tab, 2672, 1872)
   expect 50 < tab.color_at(css("#map"), x, y).r < 80
 }
 
@@ -66,7 +69,7 @@ test "zoomed right in, a click anywhere on a white square lands the coin on its 
   set_time_limit(2m)
   tab = open_game()
   toss_at(tab, 2290, "Call heads")
-  for _ in 0..6 { tab.click("Zoom in") }
+  zoom_right_in(tab)
   wait(1s)
 
   middle = tab.bounding_box(css("#map")).width / 2.0
@@ -76,8 +79,7 @@ test "zoomed right in, a click anywhere on a white square lands the coin on its 
   for off_center in [-0.3 * square, 0.3 * square] {
     expect map_pixel(tab, x + off_center, middle + off_center) == "edge"
     tab.point_at(css("#map"), x + off_center, middle + off_center)
-    tab.pointer_down()
-    tab.pointer_up()
+    click_in_place(tab)
     expect shown_settings(tab) == "2.278 2000"
   }
 
@@ -89,8 +91,8 @@ test "the map stops at the rim of a patch, though the samples go a little furthe
   set_time_limit(2m)
   tab = open_game()
   toss_at(tab, 2500, "Call heads")
-  tab.type(css("input[aria-label=Speed]"), "2900")
-  for _ in 0..6 { tab.click("Zoom in") }
+  tab.type(speed_slider, "2900")
+  zoom_right_in(tab)
   wait(1s)
   middle = tab.bounding_box(css("#map")).width / 2.0
   expect [-40.0, 40.0].map(it => map_pixel(tab, middle + it, middle)) == ["tails", "blank"]

@@ -1,5 +1,7 @@
 import test_tabs { BrowserTab, css, wait }
-import ../helpers { map_point, map_shows, open_game, toss_at, toss_handful }
+import ../helpers {
+  map_point, map_shows, open_game, speed_slider, start_over, toss_at, toss_handful,
+}
 import ../launch { Launch }
 import ../toss { outcome }
 
@@ -29,7 +31,7 @@ test "the dot doesn't give the result away while the coin is in the air" {
 
 test "the crosshair and the ticks are where their settings are" {
   tab = open_game()
-  tab.type(css("input[aria-label=Speed]"), "3500")
+  tab.type(speed_slider, "3500")
   (x, y) = map_point(tab, 3500, 2000)
   expect tab.color_at(css("#map"), x + 15.0, y).g > 200
 
@@ -76,6 +78,6 @@ test "each coin is marked in its color until the tray goes, and a faint outline 
     tab.reload()
   }
 
-  for label in ["Start over", "Erase"] { tab.click(label) }
+  start_over(tab)
   expect brightness_near(tab, 2100, 2210) < 50
 }

@@ -1,8 +1,8 @@
 import test_tabs { BoundingBox, BrowserTab, css, wait }
 import ../helpers {
   aim_at, click_in_place, map_point, open_game, open_on_phone, point_to, read_settings,
-  saved_tosses, shown_handful, shown_readout, shown_tally, shown_settings, toss_at, toss_handful,
-  toss_quickly,
+  saved_tosses, shown_handful, shown_readout, shown_settings, shown_tally, speed_field,
+  speed_slider, spin_field, start_over, toss_at, toss_handful, toss_quickly, zoom_right_in,
 }
 
 with test_tabs
@@ -21,8 +21,8 @@ test "the readout gives the aim and its face, with any hand" {
   tab = open_with_a_patch()
   expect shown_readout(tab) == "2.400 m/s, 2000°/s: Heads"
   expect tab.count(css(".readout .swatch.face-heads")) == 1
-  tab.type("Speed in m/s", "2.2")
-  tab.type("Spin in °/s", "1900")
+  tab.type(speed_field, "2.2")
+  tab.type(spin_field, "1900")
   tab.press("enter")
   expect shown_readout(tab) == "2.200 m/s, 1900°/s: Tails"
   expect tab.count(css(".readout .swatch.face-tails")) == 1
@@ -49,7 +49,7 @@ test "no face is given before the coin is at rest, or after starting over" {
   expect shown_readout(tab) == "2.400 m/s, 2000°/s"
   wait(2s)
   expect shown_readout(tab) == "2.400 m/s, 2000°/s: Heads"
-  for label in ["Start over", "Erase"] { tab.click(label) }
+  start_over(tab)
 
   // The dialog's button was over the map, so now the mouse is.
   expect shown_readout(tab).ends_with("°/s")
@@ -132,7 +132,7 @@ test "an arrow key makes the aim the point, until the mouse next moves" {
   set_time_limit(2m)
   tab = open_with_a_patch()
   toss_at(tab, 2319, "Call edge")
-  for _ in 0..6 { tab.click("Zoom in") }
+  zoom_right_in(tab)
   expect shown_readout(tab) == "2.319 m/s, 2000°/s: Edge"
   tab.point_at(css("#map"), 100.0, 100.0)
   tab.focus(css("#map"))
@@ -153,7 +153,7 @@ test "an arrow key makes the aim the point, until the mouse next moves" {
 test "a key in any control makes the aim the point too, and so does a finger" {
   tab = open_with_a_patch()
   for (control, key, speed) in [
-    (css("input[aria-label=Speed]"), "right", "2.401"),
+    (speed_slider, "right", "2.401"),
     ("Speed down", "enter", "2.400"),
   ] {
     point_to(tab, 3500, if key == "right" { 3500 } else { 3000 })
@@ -181,7 +181,7 @@ test "a screen reader is told of the arrow keys, and never of the mouse" {
   expect spoken_words(tab) == ""
 
   aim_at(tab, 2800, 2000)
-  tab.press_in(css("input[aria-label=Speed]"), "right")
+  tab.press_in(speed_slider, "right")
   expect spoken_words(tab) == "2.801 m/s, 2000°/s"
   tab.press("left")
   expect spoken_words(tab) == "2.800 m/s, 2000°/s: Tails"

@@ -1,17 +1,17 @@
 import test_tabs { BrowserTab, css }
-import ../helpers { open_game, point_to, shown_settings }
+import ../helpers {
+  click_in_place, open_game, point_to, shown_settings, speed_field, speed_slider, speed_ticks,
+  spin_field, toss_at, zoom_right_in,
+}
 
 with test_tabs
-
-fn speed_ticks(tab: BrowserTab) -> Text { tab.texts(css(".speed-axis .tick")).join(" ") }
 
 test "a click aims, to within a pixel" {
   tab = open_game()
   point_to(tab, 1600, 3200)
-  tab.pointer_down()
-  tab.pointer_up()
-  expect tab.value("Speed in m/s").to_float() is some(speed) and speed.is_near(1.6, 0.007)
-  expect tab.value("Spin in °/s").to_float() is some(spin) and spin.is_near(3200.0, 7.0)
+  click_in_place(tab)
+  expect tab.value(speed_field).to_float() is some(speed) and speed.is_near(1.6, 0.007)
+  expect tab.value(spin_field).to_float() is some(spin) and spin.is_near(3200.0, 7.0)
 }
 
 test "a right click, as to save the picture, leaves the aim" {
@@ -43,7 +43,7 @@ test "the buttons zoom in on the aim, where an arrow key moves it by one step" {
   tab = open_game()
   tab.press_in(css("#map"), "up")
   expect shown_settings(tab) == "2.400 2032"
-  for _ in 0..6 { tab.click("Zoom in") }
+  zoom_right_in(tab)
   expect speed_ticks(tab) == "2.38 2.39 2.4 2.41 2.42"
   expect tab.texts(css(".spin-axis .tick")) == ["2010", "2020", "2030", "2040", "2050"]
   tab.press_in(css("#map"), "left")
@@ -52,8 +52,8 @@ test "the buttons zoom in on the aim, where an arrow key moves it by one step" {
 
 test "the view follows an aim that leaves it" {
   tab = open_game()
-  for _ in 0..6 { tab.click("Zoom in") }
-  tab.type(css("input[aria-label=Speed]"), "800")
+  zoom_right_in(tab)
+  tab.type(speed_slider, "800")
   expect speed_ticks(tab) == "0.8 0.81 0.82 0.83 0.84"
 }
 
@@ -86,10 +86,9 @@ test "a pinch or the wheel zooms, and leaves the aim" {
 
 test "a click on a dot aims at exactly that toss" {
   tab = open_game()
-  for speed in [1234, 3000] { helpers.toss_at(tab, speed, "No call") }
+  for speed in [1234, 3000] { toss_at(tab, speed, "No call") }
   point_to(tab, 1255, 2015)
-  tab.pointer_down()
-  tab.pointer_up()
+  click_in_place(tab)
   expect shown_settings(tab) == "1.234 2000"
 }
 

@@ -1,7 +1,7 @@
 import test_tabs { BrowserTab, css, wait }
 import ../helpers {
-  aim_at, open_game, saved_tosses, shown_hand, shown_settings, shown_streak, shown_tally,
-  shown_verdict, toss_at, toss_handful, toss_quickly,
+  aim_at, met_challenges, open_game, saved_tosses, shown_button, shown_hand, shown_settings,
+  shown_streak, shown_tally, shown_verdict, toss_at, toss_handful, won_medals,
 }
 import ../launch { Launch, Surface }
 import ../toss { outcome }
@@ -37,14 +37,14 @@ test "a coin that's picked by mouse, finger or key is aimed at exactly, and isn'
   }
 
   expect shown_settings(tab) == "2.320 2000" and shown_hand(tab) == "Exact"
-  expect tab.texts(css(".toss")) == ["Toss"] and tab.count(css(".tray, .won")) == 0
+  expect shown_button(tab) == "Toss" and tab.count(css(".tray, .won")) == 0
   expect saved_tosses(tab) == ["felt 2319 2000 edge steady"]
 
   for _ in 0..2 { tab.press("f") }
-  expect shown_verdict(tab)[0] == "Edge" and tab.texts(css(".won")) == ["Felt"]
+  expect shown_verdict(tab)[0] == "Edge" and won_medals(tab) == ["Felt"]
   expect shown_tally(tab) == "Heads 0, Tails 0, Edge 1, 37.1% charted"
     and shown_streak(tab) == "0/3"
-  expect not tab.texts(css(".met strong")).has("Repeat a toss")
+  expect not met_challenges(tab).has("Repeat a toss")
 }
 
 test "the tray shows each coin as its single toss lands, where the map has it" {
@@ -89,6 +89,6 @@ test "picking the middle coin, or a medal, chooses Exact" {
     toss_handful(tab, "Wild")
     tab.click(target)
     expect shown_hand(tab) == "Exact" and tab.count(css(".tray")) == 0
-    expect shown_settings(tab) == "2.319 2000" and tab.texts(css(".toss")) == ["Toss"]
+    expect shown_settings(tab) == "2.319 2000" and shown_button(tab) == "Toss"
   }
 }
