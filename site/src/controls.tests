@@ -1,7 +1,7 @@
 import test_tabs { BrowserTab, becomes_true, css, wait }
 import ./helpers {
-  open_game, saved_tosses, shown_button, shown_settings, shown_streak, shown_tally, shown_verdict,
-  speed_field, spin_field, toss_button,
+  Presser, begin_press, end_press, open_game, press, saved_tosses, shown_button, shown_settings,
+  shown_streak, shown_tally, shown_verdict, slide_press, speed_field, spin_field, toss_button,
 }
 
 with test_tabs
@@ -60,10 +60,9 @@ test "a skip that's held until the coin has landed throws nothing, and the next 
   set_time_limit(2m)
   tab = open_game()
   tab.click("Toss")
-  tab.hover("Skip to the end")
-  tab.pointer_down()
+  begin_press(tab, :mouse, "Skip to the end")
   expect becomes_true(5s, () => tab.is_visible("Toss it again"))
-  tab.pointer_up()
+  end_press(tab, :mouse)
   expect shown_verdict(tab) == ["Heads", "Called it! You charted 4.9% of the map."]
   wait(5s)
   expect shown_tally(tab) == "Heads 1, Tails 0, Edge 0, 4.9% charted"
@@ -81,33 +80,6 @@ test "with no coin in the air, one click throws a speed that has just been typed
   expect shown_tally(tab) == "Heads 0, Tails 1, Edge 0, 0.0% charted"
 }
 
-type Presser = mouse | finger | space | enter
-
-fn begin_press(tab: BrowserTab, presser: Presser) {
-  match presser {
-    :mouse => {
-      tab.hover(toss_button)
-      tab.pointer_down()
-    }
-    :finger => tab.finger_down(toss_button, 100.0, 20.0)
-    :space | :enter => {
-      tab.focus(toss_button)
-      tab.key_down(presser.name)
-    }
-  }
-}
-
-fn end_press(tab: BrowserTab, presser: Presser) {
-  match presser {
-    :mouse => tab.pointer_up()
-    :finger => tab.finger_up()
-    :space | :enter => {
-      tab.key_repeat(presser.name)
-      tab.key_up(presser.name)
-    }
-  }
-}
-
 // The ways for a coin to come down during a press.
 type Landing = by_the_press | by_itself | by_a_call | by_the_skip_key
 
@@ -117,11 +89,10 @@ test "no press that begins as a skip throws, however the coin lands, and the nex
   tab = open_game()
   tab.click("Slow motion")
   for earlier, landing in Landing.all {
-    begin_press(tab, presser)
-    end_press(tab, presser)
+    press(tab, presser, toss_button)
     expect tab.is_visible("Skip to the end") and saved_tosses(tab).size == earlier
 
-    begin_press(tab, presser)
+    begin_press(tab, presser, toss_button)
     match landing {
       :by_the_press => {}
       :by_itself => expect becomes_true(2s, () => tab.is_visible("Toss it again"))
@@ -149,8 +120,7 @@ test "a setting that's typed before a click or a tap is for the next toss that's
     (speed_field, "1.6", "Toss"),
   ] {
     tab.type(field, typed)
-    begin_press(tab, presser)
-    end_press(tab, presser)
+    press(tab, presser, toss_button)
     expect (typed, shown_button(tab)) == (typed, label_after)
   }
 
@@ -164,18 +134,17 @@ test "a skip that's given up doesn't use up the next press, of any kind" {
   tab = open_game()
   tab.click("Toss")
   for next in Presser.all {
-    begin_press(tab, given_up)
+    begin_press(tab, given_up, toss_button)
     match given_up {
       :mouse => tab.point_at(css("h1"), 5.0, 5.0)
-      :finger => tab.finger_move(toss_button, 100.0, 90.0)
+      :finger => slide_press(tab, :finger, toss_button, down: 2.0)
       else => tab.focus(css("#map"))
     }
 
     end_press(tab, given_up)
     expect tab.is_visible("Skip to the end")
     tab.press("f")
-    begin_press(tab, next)
-    end_press(tab, next)
+    press(tab, next, toss_button)
     expect (next, tab.is_visible("Skip to the end")) == (next, true)
   }
 }
@@ -185,7 +154,7 @@ test "a press that begins as a skip throws no handful, and the next press throws
   presser = Presser.all[each(0..Presser.all.size)]
   tab = open_game()
   tab.click("Toss")
-  begin_press(tab, presser)
+  begin_press(tab, presser, toss_button)
 
   // The hand is chosen by whatever isn't holding the button.
   if presser is :mouse | :finger { tab.press_in("Shaky", "enter") } else { tab.click("Shaky") }
@@ -193,7 +162,6 @@ test "a press that begins as a skip throws no handful, and the next press throws
   end_press(tab, presser)
   expect saved_tosses(tab) == ["felt 2400 2000 heads"]
 
-  begin_press(tab, presser)
-  end_press(tab, presser)
+  press(tab, presser, toss_button)
   expect saved_tosses(tab) == ["felt 2400 2000 heads", "felt 2400 2000 heads shaky"]
 }

@@ -73,6 +73,73 @@ pub fn start_over(tab: BrowserTab) {
 
 // Pressing
 
+pub type Presser = mouse | finger | space | enter
+
+pub fn press(tab: BrowserTab, presser: Presser, target: Str) {
+  begin_press(tab, presser, target)
+  end_press(tab, presser)
+}
+
+// Presses at one share of the target's width, and lets go at another.
+pub fn press_along(tab: BrowserTab, presser: Presser, target: Str, from: F64, to: F64) {
+  begin_press(tab, presser, target, across: from)
+  if to != from { slide_press(tab, presser, target, across: to) }
+  end_press(tab, presser)
+}
+
+pub fn begin_press(tab: BrowserTab, presser: Presser, target: Str, across: F64 = 0.5) {
+  (x, y) = place_in(tab, target, across, 0.5)
+  match presser {
+    :mouse => {
+      tab.point_at(target, x, y)
+      tab.pointer_down()
+    }
+    :finger => tab.finger_down(target, x, y)
+    :space | :enter => {
+      tab.focus(target)
+      tab.key_down(presser.name)
+    }
+  }
+}
+
+pub fn slide_press(
+  tab: BrowserTab,
+  presser: Presser,
+  target: Str,
+  across: F64 = 0.5,
+  down: F64 = 0.5,
+) {
+  (x, y) = place_in(tab, target, across, down)
+  match presser {
+    :mouse => tab.point_at(target, x, y)
+    :finger => tab.finger_move(target, x, y)
+    :space | :enter => panic("a key can't slide")
+  }
+}
+
+// A key has been held for long enough to repeat.
+pub fn end_press(tab: BrowserTab, presser: Presser) {
+  match presser {
+    :mouse => tab.pointer_up()
+    :finger => tab.finger_up()
+    :space | :enter => {
+      tab.key_repeat(presser.name)
+      tab.key_up(presser.name)
+    }
+  }
+}
+
+// Turns shares of the target's width and height into pixels.
+fn place_in(tab: BrowserTab, target: Str, across: F64, down: F64) -> (F64, F64) {
+  box = tab.bounding_box(target)
+  (across * box.width, down * box.height)
+}
+
+pub fn tap_at(tab: BrowserTab, target: Str, x: F64, y: F64) {
+  tab.finger_down(target, x, y)
+  tab.finger_up()
+}
+
 pub fn click_in_place(tab: BrowserTab) {
   tab.pointer_down()
   tab.pointer_up()

@@ -1,9 +1,10 @@
 // What becomes of a setting that's typed without Enter.
 import test_tabs { BrowserTab, css, wait }
 import ./helpers {
-  aim_at, click_in_place, map_point, open_game, open_on_phone, point_to, read_settings,
-  saved_tosses, shown_readout, shown_settings, shown_streak, shown_tally, shown_verdict,
-  speed_field, speed_slider, speed_ticks, spin_field, spin_slider, toss_button, toss_quickly,
+  Presser, aim_at, click_in_place, map_point, open_game, open_on_phone, point_to, press,
+  press_along, read_settings, saved_tosses, shown_readout, shown_settings, shown_streak,
+  shown_tally, shown_verdict, speed_field, speed_slider, speed_ticks, spin_field, spin_slider,
+  tap_at, toss_button, toss_quickly,
 }
 import ./launch { speed_text }
 
@@ -13,29 +14,17 @@ fn slider_setting(tab: BrowserTab, slider: Str) -> Int {
   tab.value(slider).to_int() else panic("a slider holds a number")
 }
 
-// Moves a finger along a slider, between two shares of its length. The focus stays where it was.
-fn slide_finger(tab: BrowserTab, slider: Str, from: F64, to: F64) {
-  box = tab.bounding_box(slider)
-  tab.finger_down(slider, from * box.width, box.height / 2.0)
-  tab.finger_move(slider, to * box.width, box.height / 2.0)
-  tab.finger_up()
-}
-
-fn tap_at(tab: BrowserTab, target: Str, x: F64, y: F64) {
-  tab.finger_down(target, x, y)
-  tab.finger_up()
-}
-
 fn tap_toss_and_skip(tab: BrowserTab) {
   for target in [toss_button, "Skip to the end"] { tab.tap(target) }
 }
 
+// A finger on a slider leaves the focus in the field.
 test "a finger on the slider replaces a typed speed, in the field and in the toss" {
   set_time_limit(2m)
   tab = open_on_phone(390, 800)
   toss_quickly(tab)
   tab.type(speed_field, "1.2")
-  slide_finger(tab, speed_slider, 0.3, 0.53)
+  press_along(tab, :finger, speed_slider, 0.3, 0.53)
   speed = slider_setting(tab, speed_slider)
   expect 2450 <= speed <= 2600
   expect shown_settings(tab) == "{speed_text(speed)} 2000"
@@ -51,12 +40,12 @@ test "a finger on the spin's slider replaces a typed spin, and keeps a typed spe
   tab = open_on_phone(390, 800)
   toss_quickly(tab)
   tab.type(spin_field, "1000")
-  slide_finger(tab, spin_slider, 0.4, 0.65)
+  press_along(tab, :finger, spin_slider, 0.4, 0.65)
   first = slider_setting(tab, spin_slider)
   expect first > 2000 and shown_settings(tab) == "2.400 {first}"
 
   tab.type(speed_field, "1.2")
-  slide_finger(tab, spin_slider, 0.65, 0.9)
+  press_along(tab, :finger, spin_slider, 0.65, 0.9)
   second = slider_setting(tab, spin_slider)
   tap_toss_and_skip(tab)
   expect second > first and saved_tosses(tab)[1] == "felt 1200 {second} heads"
@@ -78,9 +67,7 @@ test "a click on the slider's track sets the same speed, whether or not a typed 
   toss_quickly(tab)
   tab.type(speed_field, "1.2")
   if each(true, false) { tab.press("enter") }
-  box = tab.bounding_box(speed_slider)
-  tab.point_at(speed_slider, 0.8 * box.width, box.height / 2.0)
-  click_in_place(tab)
+  press_along(tab, :mouse, speed_slider, 0.8, 0.8)
   expect shown_settings(tab) == "3.395 2000"
 }
 
@@ -99,27 +86,6 @@ test "a tap on the dot, or straight above it, replaces a typed speed, and a tap 
   tap_toss_and_skip(tab)
   expect saved_tosses(tab)[1] == "felt 1200 2000 heads"
   expect shown_verdict(tab)[0] == "Tails" and shown_streak(tab) == "0/3"
-}
-
-type Pointer = mouse | finger
-
-// Presses at one share of an element's width, and lets go at another.
-fn press_along(tab: BrowserTab, pointer: Pointer, target: Str, from: F64, to: F64) {
-  box = tab.bounding_box(target)
-  y = box.height / 2.0
-  match pointer {
-    :mouse => {
-      tab.point_at(target, from * box.width, y)
-      tab.pointer_down()
-      if to != from { tab.point_at(target, to * box.width, y) }
-      tab.pointer_up()
-    }
-    :finger => {
-      tab.finger_down(target, from * box.width, y)
-      if to != from { tab.finger_move(target, to * box.width, y) }
-      tab.finger_up()
-    }
-  }
 }
 
 // What a gesture should do to a setting that was typed before it.
@@ -157,22 +123,22 @@ fn slider_settings(tab: BrowserTab) -> (Int, Int) {
 // What a gesture chooses is learned by making it with nothing typed.
 test "whatever follows typing, each setting is the last one chosen, and is shown and thrown" {
   set_time_limit(2m)
-  pointer = each(Pointer.mouse, Pointer.finger)
+  presser = each(Presser.mouse, Presser.finger)
   gesture = Gesture.all[each(0..Gesture.all.size)]
-  tab = if pointer == :finger { open_on_phone(390, 800) } else { open_game() }
+  tab = if presser == :finger { open_on_phone(390, 800) } else { open_game() }
   for (speed, spin) in [(2319, 2000), (2400, 2400)] {
     aim_at(tab, speed, spin)
     for _ in 0..2 { tab.press("f") }
   }
 
   set_the_scene(tab)
-  press_along(tab, pointer, gesture.target, gesture.from, gesture.to)
+  press_along(tab, presser, gesture.target, gesture.from, gesture.to)
   untyped = slider_settings(tab)
 
   for field in [speed_field, spin_field] {
     set_the_scene(tab)
     tab.type(field, if field == speed_field { "3.500" } else { "3500" })
-    press_along(tab, pointer, gesture.target, gesture.from, gesture.to)
+    press_along(tab, presser, gesture.target, gesture.from, gesture.to)
     (speed, spin) = match (field == speed_field, gesture.on_speed, gesture.on_spin) {
       (true, :keeps, _) => (3500, untyped.1)
       (true, :adds_one, _) => (3501, untyped.1)
@@ -184,7 +150,7 @@ test "whatever follows typing, each setting is the last one chosen, and is shown
     expect (gesture, shown_settings(tab)) == (gesture, "{speed_text(speed)} {spin}")
 
     earlier = saved_tosses(tab).size
-    press_along(tab, pointer, toss_button, 0.5, 0.5)
+    press(tab, presser, toss_button)
     if tab.is_visible("Skip to the end") { tab.press("f") }
     expect saved_tosses(tab)[earlier].starts_with("felt {speed} {spin} ")
     expect slider_settings(tab) == (speed, spin)
@@ -251,7 +217,7 @@ test "text that isn't a number is replaced without a warning by a later choice" 
   tab = open_game()
   warning = "Speed has to be a number, so it's still 2.400 m/s."
   tab.type(speed_field, "fast")
-  press_along(tab, :mouse, speed_slider, 0.5, 0.5)
+  press(tab, :mouse, speed_slider)
   expect shown_settings(tab) == "2.400 2000" and not tab.is_visible(warning)
   tab.type(speed_field, "fast")
   toss_quickly(tab)

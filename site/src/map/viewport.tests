@@ -1,7 +1,7 @@
 import test_tabs { BrowserTab, css }
 import ../helpers {
   click_in_place, open_game, point_to, shown_settings, speed_field, speed_slider, speed_ticks,
-  spin_field, toss_at, zoom_right_in,
+  spin_field, tap_at, toss_at, zoom_right_in,
 }
 
 with test_tabs
@@ -105,7 +105,6 @@ test "a touch that's interrupted doesn't aim, and the next tap does" {
   tab.finger_down(css("#map"), 100.0, 100.0)
   tab.cancel_touch()
   expect shown_settings(tab) == "2.400 2000"
-  tab.finger_down(css("#map"), 100.0, 100.0)
-  tab.finger_up()
+  tap_at(tab, css("#map"), 100.0, 100.0)
   expect shown_settings(tab) != "2.400 2000"
 }

@@ -1,7 +1,7 @@
 import test_tabs { BrowserTab, css, wait }
 import ../helpers {
-  aim_at, met_challenges, open_game, saved_tosses, shown_button, shown_hand, shown_settings,
-  shown_streak, shown_tally, shown_verdict, toss_at, toss_handful, won_medals,
+  Presser, aim_at, met_challenges, open_game, press, saved_tosses, shown_button, shown_hand,
+  shown_settings, shown_streak, shown_tally, shown_verdict, toss_at, toss_handful, won_medals,
 }
 import ../launch { Launch, Surface }
 import ../toss { outcome }
@@ -24,18 +24,15 @@ test "a coin that's picked by mouse, finger or key is aimed at exactly, and isn'
       "Heads at 2.314 m/s, 1995°/s", "Edge at 2.324 m/s, 1995°/s",
     ]
 
-  match each("mouse", "finger", "enter", "space") {
-    "mouse" => tab.click("Edge at 2.320 m/s, 2000°/s")
-    "finger" => tab.tap("Edge at 2.320 m/s, 2000°/s")
-    key => {
-      tab.press_in("Slow motion", "shift+tab")
-      tab.press("right")
-      tab.key_down(key)
-      tab.key_repeat(key)
-      tab.key_up(key)
-    }
+  presser = Presser.all[each(0..Presser.all.size)]
+  coin = "Edge at 2.320 m/s, 2000°/s"
+  if presser is :space | :enter {
+    tab.press_in("Slow motion", "shift+tab")
+    tab.press("right")
+    expect tab.is_focused(coin)
   }
 
+  press(tab, presser, coin)
   expect shown_settings(tab) == "2.320 2000" and shown_hand(tab) == "Exact"
   expect shown_button(tab) == "Toss" and tab.count(css(".tray, .won")) == 0
   expect saved_tosses(tab) == ["felt 2319 2000 edge steady"]
