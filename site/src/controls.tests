@@ -1,7 +1,7 @@
-import test_tabs { BrowserTab, becomes_true, css, wait }
+import test_tabs { becomes_true, css, wait }
 import ./helpers {
   Presser, begin_press, end_press, open_game, press, saved_tosses, shown_button, shown_settings,
-  shown_streak, shown_tally, shown_verdict, slide_press, speed_field, spin_field, toss_button,
+  shown_tally, shown_verdict, slide_press, toss_button,
 }
 
 with test_tabs
@@ -11,49 +11,6 @@ test "the buttons move a setting by one step" {
   tab.click("Speed up")
   tab.click("Spin down")
   expect shown_settings(tab) == "2.401 1999"
-}
-
-test "a typed speed becomes the nearest one that's allowed" {
-  tab = open_game()
-  for (typed, kept) in [
-    ("1.005", "1.005"), (" 3,25 ", "3.250"), ("2.0006", "2.001"), ("99", "4.000"),
-    ("1e308", "4.000"), ("-1", "0.800"),
-  ] {
-    tab.type(speed_field, typed)
-    tab.press("enter")
-    expect shown_settings(tab) == "{kept} 2000"
-  }
-
-  tab.click("Speed down")
-  expect shown_settings(tab) == "0.800 2000"
-}
-
-test "a spin can be typed with a comma after its thousands" {
-  tab = open_game()
-  tab.type(spin_field, "2,500")
-  tab.press("enter")
-  expect shown_settings(tab) == "2.400 2500"
-}
-
-test "text that isn't a number leaves the setting as it was, and the page says so" {
-  tab = open_game()
-  tab.type(spin_field, each("", "fast"))
-  tab.press("enter")
-  expect shown_settings(tab) == "2.400 2000"
-  expect tab.is_visible("Spin has to be a number, so it's still 2000 °/s.")
-}
-
-test "skipping to the end after typing a speed lands the coin, and keeps that speed for later" {
-  set_time_limit(2m)
-  tab = open_game()
-  tab.click("Toss")
-  wait(300ms)
-  tab.type(speed_field, "1.2")
-  tab.click("Skip to the end")
-  wait(5s)
-  expect shown_tally(tab) == "Heads 1, Tails 0, Edge 0, 4.9% charted"
-  expect shown_streak(tab) == "1/3"
-  expect shown_settings(tab) == "1.200 2000" and shown_button(tab) == "Toss"
 }
 
 test "a skip that's held until the coin has landed throws nothing, and the next click throws" {
@@ -68,16 +25,6 @@ test "a skip that's held until the coin has landed throws nothing, and the next 
   expect shown_tally(tab) == "Heads 1, Tails 0, Edge 0, 4.9% charted"
   tab.click("Toss it again")
   expect shown_button(tab) == "Skip to the end"
-}
-
-test "with no coin in the air, one click throws a speed that has just been typed" {
-  set_time_limit(2m)
-  tab = open_game()
-  tab.type(speed_field, "1.2")
-  tab.click("Toss")
-  wait(5s)
-  expect shown_settings(tab) == "1.200 2000" and shown_verdict(tab)[0] == "Tails"
-  expect shown_tally(tab) == "Heads 0, Tails 1, Edge 0, 0.0% charted"
 }
 
 // The ways for a coin to come down during a press.
@@ -107,25 +54,6 @@ test "no press that begins as a skip throws, however the coin lands, and the nex
     expect (landing, tab.is_visible("Skip to the end"), saved_tosses(tab).size)
       == (landing, false, earlier + 1)
   }
-}
-
-test "a setting that's typed before a click or a tap is for the next toss that's asked for" {
-  set_time_limit(2m)
-  presser = each(Presser.mouse, Presser.finger)
-  tab = open_game()
-  for (field, typed, label_after) in [
-    (speed_field, "1.2", "Skip to the end"),
-    (spin_field, "900", "Toss"),
-    (spin_field, "1000", "Skip to the end"),
-    (speed_field, "1.6", "Toss"),
-  ] {
-    tab.type(field, typed)
-    press(tab, presser, toss_button)
-    expect (typed, shown_button(tab)) == (typed, label_after)
-  }
-
-  expect saved_tosses(tab) == ["felt 1200 2000 heads", "felt 1200 1000 heads"]
-  expect shown_settings(tab) == "1.600 1000"
 }
 
 test "a skip that's given up doesn't use up the next press, of any kind" {

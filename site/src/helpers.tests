@@ -28,6 +28,13 @@ pub fn open_on_phone(width: Int, height: Int) -> BrowserTab {
   tab
 }
 
+// The patch has a radius of 400, around 2.400 m/s and 2000°/s on felt.
+pub fn open_with_a_patch() -> BrowserTab {
+  tab = open_game()
+  toss_quickly(tab)
+  tab
+}
+
 pub fn open_save(text: Str) -> BrowserTab {
   tab = open_game()
   reload_with_save(tab, text)

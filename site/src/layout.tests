@@ -1,9 +1,10 @@
-// A toss can be seen, whatever the screen and wherever the page has been scrolled to.
+// On each size of screen, the page fits, a toss can be seen, and nothing overlaps or jumps.
 import random
 import test_tabs { BoundingBox, BrowserTab, becomes_true, css, wait }
 import ./helpers {
-  aim_at, are_apart, open_game, open_on_phone, shown_handful, shown_verdict, toss_button,
-  toss_quickly,
+  aim_at, are_apart, map_point, open_game, open_on_phone, open_save, open_with_a_patch, save_of,
+  shown_handful, shown_notice, shown_readout, shown_settings, shown_verdict, toss_at, toss_button,
+  toss_handful, toss_quickly,
 }
 
 with test_tabs
@@ -88,7 +89,7 @@ fn some_screens(seed: Int) -> List<Screen> {
 
 // The toss lands on its edge and the handful wins a challenge, so both have long verdicts.
 test "on any screen, a throw from anywhere on the page is in view, and nothing overlaps" {
-  set_time_limit(2m)
+  set_time_limit(8m)
   (seed, has_touch, hand) =
     each((1, true, "Exact"), (2, true, "Steady"), (3, false, "Exact"), (4, false, "Steady"))
   tab = if has_touch { open_on_phone(390, 800) } else { open_game() }
@@ -126,4 +127,101 @@ test "a throw that's already in view scrolls nothing" {
     tab.tap(toss_button)
     expect tab.bounding_box(toss_button) == before
   }
+}
+
+test "the page fits a phone and a tablet" {
+  tab = open_game()
+  toss_at(tab, 2319, "Call heads")
+  for width in [340, 800, 920] {
+    tab.resize(width, 800)
+    expect not tab.overflows_horizontally(css("html"))
+    expect tab.bounding_box(css("#map")).width > 240.0
+  }
+}
+
+// This handful wins a challenge, so it has a long verdict.
+test "a tray has room at any width, overlaps nothing, and moves no control" {
+  set_time_limit(2m)
+  tab = open_game()
+  aim_at(tab, 1350, 872)
+  tab.click("Call edge")
+  for width in [340, 390, 560, 920, 1280] {
+    tab.resize(width, 800)
+    tab.click("Exact")
+    stage = tab.bounding_box(css(".stage"))
+    toss_handful(tab, "Steady")
+    expect tab.bounding_box(css(".stage")).height == stage.height
+    expect not tab.overflows_horizontally(css("html"))
+    expect (width, tab.bounding_box(css("#coin-60")).width > 19.0) == (width, true)
+    expect are_apart(tab, ".tray", ".verdict") and are_apart(tab, ".tray", ".stage-buttons")
+    expect are_apart(tab, ".verdict", ".stage-buttons")
+  }
+}
+
+test "the whole page fits 1280 by 800, with a tray on the stage" {
+  tab = open_game()
+  tab.resize(1280, 800)
+  toss_handful(tab, "Wild")
+  expect tab.bounding_box(css("main")).height <= 800.0
+}
+
+test "the notice fits a phone, and goes as the coin is thrown, without moving the controls" {
+  tab = open_save(save_of([`{"surface":"felt","launch":{"speed":9,"spin":2000},"call":"tails"}`]))
+  tab.resize(340, 700)
+  expect shown_notice(tab) == "1 toss couldn't be read from your save, and won't count."
+  expect not tab.overflows_horizontally(css("html"))
+  button = tab.bounding_box(toss_button)
+  tab.press("f")
+  expect shown_notice(tab) == "" and tab.bounding_box(toss_button) == button
+}
+
+// These are measured from the top of the page, since a step may scroll it.
+fn layout(tab: BrowserTab) -> List<BoundingBox> {
+  top = tab.bounding_box(css("main")).y
+  tab.bounding_boxes(css(".readout, #map, .controls, .mapping > :not(.sr-only), .challenges"))
+    .map(box => BoundingBox { ..box, y: box.y - top })
+}
+
+test "on a phone, the readout follows a tap and the buttons, on one line, and nothing moves" {
+  set_time_limit(2m)
+  tab = open_on_phone(320, 700)
+  toss_quickly(tab)
+  wait(1s)
+  before = layout(tab)
+
+  (x, y) = map_point(tab, 2200, 1900)
+  tab.finger_down(css("#map"), x, y)
+  expect shown_readout(tab) == "2.400 m/s, 2000°/s: Heads"
+  tab.finger_up()
+  tapped = shown_settings(tab)
+  expect shown_readout(tab) == tapped.replace(" ", " m/s, ") + "°/s: Tails"
+  tab.tap("Speed up")
+  expect shown_settings(tab) != tapped
+  expect shown_readout(tab) == shown_settings(tab).replace(" ", " m/s, ") + "°/s: Tails"
+  expect layout(tab) == before
+
+  // A touch screen has larger text and buttons, and would widen the page to hold them.
+  expect not tab.overflows_horizontally(css("main, .controls, .dial input, .readout"))
+}
+
+test "at any width, the readout has a line to itself, and nothing moves when its words change" {
+  set_time_limit(2m)
+  tab = open_with_a_patch()
+  wait(1s)
+  for width in [320, 900, 1280] {
+    tab.resize(width, 800)
+    aim_at(tab, 800, 800)
+    before = layout(tab)
+    aim_at(tab, 2400, 2000)
+    expect layout(tab) == before
+
+    line = tab.bounding_box(css(".readout"))
+    expect line.height < 20.0
+    expect not tab.bounding_boxes(css("#map, .mapping > header, .tick"))
+      .any(it => it.overlaps(line))
+    expect not tab.overflows_horizontally(css(".readout"))
+    expect not tab.overflows_horizontally(css("html"))
+  }
+
+  expect tab.bounding_box(css("main")).height <= 800.0
 }

@@ -4,7 +4,7 @@ import test_tabs { BrowserTab, css, wait }
 import ./helpers {
   choose_surface, map_shows, met_challenges, open_game, open_save, reload_with_save, save_of,
   saved_text, saved_tosses, shown_handful, shown_notice, shown_streak, shown_tally, shown_verdict,
-  speed_field, start_over, store_save, toss_at, toss_button, toss_handful, won_medals,
+  speed_field, start_over, store_save, toss_at, toss_handful, won_medals,
 }
 import ./journal { Attempt }
 import ./launch { Launch, Surface }
@@ -186,15 +186,6 @@ test "whatever is damaged and wherever it is, the game goes as if those tosses w
   toss_at(tab, 1200, "No call")
   expect saved_tosses(tab) == tosses and tosses.size == 9
   expect tab.stored(:local, "journal.unread") == save_of(entries)
-}
-
-test "the notice fits a phone, and goes as the coin is thrown, without moving the controls" {
-  tab = open_save(save_of([too_slow]))
-  tab.resize(340, 700)
-  expect shown_notice(tab) == one_toss_lost and not tab.overflows_horizontally(css("html"))
-  button = tab.bounding_box(toss_button)
-  tab.press("f")
-  expect shown_notice(tab) == "" and tab.bounding_box(toss_button) == button
 }
 
 test "every damaged save is kept through later tosses, until the player starts over" {

@@ -1,21 +1,14 @@
 import test_tabs { BoundingBox, BrowserTab, css, wait }
 import ../helpers {
-  aim_at, click_in_place, map_point, open_game, open_on_phone, point_to, read_settings,
+  aim_at, click_in_place, map_point, open_game, open_with_a_patch, point_to, read_settings,
   saved_tosses, shown_handful, shown_readout, shown_settings, shown_tally, speed_field,
-  speed_slider, spin_field, start_over, toss_at, toss_handful, toss_quickly, zoom_right_in,
+  speed_slider, spin_field, start_over, toss_at, toss_handful, zoom_right_in,
 }
 
 with test_tabs
 
 // What a screen reader is told.
 fn spoken_words(tab: BrowserTab) -> Text { tab.texts(css(".mapping [role=status]")).join("") }
-
-// The patch has a radius of 400, around 2.400 m/s and 2000°/s on felt.
-fn open_with_a_patch() -> BrowserTab {
-  tab = open_game()
-  toss_quickly(tab)
-  tab
-}
 
 test "the readout gives the aim and its face, with any hand" {
   tab = open_with_a_patch()
@@ -246,55 +239,4 @@ test "a press that slips, even off the map, aims at what the readout showed or n
   }
 
   expect clicks == 4
-}
-
-// These are measured from the top of the page, since a step may scroll it.
-fn layout(tab: BrowserTab) -> List<BoundingBox> {
-  top = tab.bounding_box(css("main")).y
-  tab.bounding_boxes(css(".readout, #map, .controls, .mapping > :not(.sr-only), .challenges"))
-    .map(box => BoundingBox { ..box, y: box.y - top })
-}
-
-test "on a phone, the readout follows a tap and the buttons, on one line, and nothing moves" {
-  set_time_limit(2m)
-  tab = open_on_phone(320, 700)
-  toss_quickly(tab)
-  wait(1s)
-  before = layout(tab)
-
-  (x, y) = map_point(tab, 2200, 1900)
-  tab.finger_down(css("#map"), x, y)
-  expect shown_readout(tab) == "2.400 m/s, 2000°/s: Heads"
-  tab.finger_up()
-  tapped = shown_settings(tab)
-  expect shown_readout(tab) == tapped.replace(" ", " m/s, ") + "°/s: Tails"
-  tab.tap("Speed up")
-  expect shown_settings(tab) != tapped
-  expect shown_readout(tab) == shown_settings(tab).replace(" ", " m/s, ") + "°/s: Tails"
-  expect layout(tab) == before
-
-  // A touch screen has larger text and buttons, and would widen the page to hold them.
-  expect not tab.overflows_horizontally(css("main, .controls, .dial input, .readout"))
-}
-
-test "at any width, the readout has a line to itself, and nothing moves when its words change" {
-  set_time_limit(2m)
-  tab = open_with_a_patch()
-  wait(1s)
-  for width in [320, 900, 1280] {
-    tab.resize(width, 800)
-    aim_at(tab, 800, 800)
-    before = layout(tab)
-    aim_at(tab, 2400, 2000)
-    expect layout(tab) == before
-
-    line = tab.bounding_box(css(".readout"))
-    expect line.height < 20.0
-    expect not tab.bounding_boxes(css("#map, .mapping > header, .tick"))
-      .any(it => it.overlaps(line))
-    expect not tab.overflows_horizontally(css(".readout"))
-    expect not tab.overflows_horizontally(css("html"))
-  }
-
-  expect tab.bounding_box(css("main")).height <= 800.0
 }
