@@ -1,5 +1,4 @@
-// Steps that the page tests share. At the opening spin of 2000°/s on felt, speeds of 0.8 to 1.3 and
-// 3.7 to 4 land tails, 1.4 to 1.8 and 2.4 to 2.7 land heads, and 2.317 to 2.321 land on the edge.
+// Steps that the tests share. The first test in toss.tests says how their usual speeds land.
 import json
 import test_tabs { BrowserTab, css, open_blank_tab, open_tab }
 import ./launch { Surface }

@@ -1,7 +1,6 @@
 import ./launch { Setting }
 
-// At this spin on felt, speeds of 1400 to 1800 and 2300 to 2700 land heads, 800 to 1300 and 3700 to
-// 4000 land tails, and 2319 lands on the edge.
+// The first test in toss.tests says how these land.
 fn on_felt(speed: Int, call: Face?) -> Attempt {
   Attempt { surface: :felt, launch: Launch { speed, spin: 2000 }, call }
 }

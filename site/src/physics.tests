@@ -32,12 +32,23 @@ test "a flat coin slides as far as its friction allows" (surface: Surface) {
   expect coin.center.x.is_near(1.0 / (2.0 * surface.friction * 9.81), 0.002)
 }
 
-test "no step adds energy, or sinks the coin into the table" (surface: Surface, launch: Launch) {
+// This isn't so of every toss. Ten of the 30 million gain a trace, as the next test shows.
+test "no step of a sampled toss adds energy, or sinks the coin into the table" (
+  surface: Surface,
+  launch: Launch,
+) {
   path = Toss(surface, launch).path
   for i in 1..path.size {
     expect energy(path[i]) <= energy(path[i - 1]) + 1e-9
     expect path[i].low_corners().all(corner => path[i].center.y + corner.y > -0.0002)
   }
+}
+
+test "one of the tosses that gain energy gains too little to lift the coin by 0.001 mm" {
+  path = Toss(:wood, Launch { speed: 1326, spin: 1996 }).path
+  var gained = 0.0
+  for i in 1..path.size { gained += max(energy(path[i]) - energy(path[i - 1]), 0.0) }
+  expect 1e-9 < gained < gravity * 1e-6
 }
 
 test "a coin that lands almost flat bounces as high as one that lands flat" {

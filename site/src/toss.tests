@@ -2,6 +2,18 @@ import crc { crc32 }
 import ./coin { half_thickness, radius }
 import ./launch { Setting }
 
+// Many other tests choose their speeds from these.
+test "on felt at the opening spin, every speed in each of these stripes lands alike" {
+  for (slowest, fastest, face) in [
+    (800, 1300, Face.tails), (1400, 1800, Face.heads), (2317, 2321, Face.edge),
+    (2400, 2700, Face.heads), (3800, 4000, Face.tails),
+  ] {
+    for speed in slowest..=fastest {
+      expect (speed, outcome(:felt, Launch { speed, spin: 2000 })) == (speed, face)
+    }
+  }
+}
+
 // At 0.8 m/s the coin is in the air for about 0.23 s.
 test "a gentle toss on felt lands by the number of half turns that it makes" {
   expect outcome(:felt, Launch { speed: 800, spin: 800 }) == :tails
