@@ -1,7 +1,8 @@
 import test_tabs { BrowserTab, becomes_true, css, wait }
 import ./helpers {
-  aim_at, met_challenges, open_game, save_of, shown_handful, shown_settings, shown_verdict,
-  speed_field, spin_slider, start_over, store_save, toss_at, toss_handful, toss_quickly, won_medals,
+  aim_at, choose_surface, met_challenges, open_game, save_of, shown_handful, shown_settings,
+  shown_verdict, speed_field, spin_slider, start_over, store_save, toss_at, toss_handful,
+  toss_quickly, won_medals,
 }
 
 with test_tabs
@@ -47,6 +48,25 @@ test "an edge wins its surface's medal once it's at rest, and the medal sets tha
   tab.click("Spin up")
   tab.click("Set up your edge on stone")
   expect shown_settings(tab) == "2.562 2000" and tab.is_visible("Stone map")
+}
+
+test "the edge's hint follows the medals, and a medal's tip gives its settings" {
+  set_time_limit(2m)
+  tab = open_game()
+  expect tab.texts(css(".final small")) == ["Zoom in on a white sliver."]
+  for (surface, speed, spin, hint) in [
+    (Surface.felt, 2319, 2000, "Now try another surface."),
+    (Surface.wood, 2275, 1300, "Now try another surface."),
+    (Surface.stone, 3200, 3000, "All three. That wasn't luck."),
+  ] {
+    choose_surface(tab, surface)
+    aim_at(tab, speed, spin)
+    toss_quickly(tab)
+    expect shown_verdict(tab)[0] == "Edge" and tab.texts(css(".final small")) == [hint]
+  }
+
+  expect tab.attribute("Set up your edge on felt", "data-tip")
+    == "Set it up again: 2.319 m/s, 2000°/s"
 }
 
 fn feat_badges(tab: BrowserTab) -> List<Text> { tab.texts(css(".feats .badge")) }

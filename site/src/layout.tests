@@ -3,8 +3,8 @@ import random
 import test_tabs { BoundingBox, BrowserTab, becomes_true, css, wait }
 import ./helpers {
   aim_at, are_apart, map_point, open_game, open_on_phone, open_save, open_with_a_patch, save_of,
-  shown_handful, shown_notice, shown_readout, shown_settings, shown_verdict, toss_at, toss_button,
-  toss_handful, toss_quickly,
+  shown_handful, shown_notice, shown_readout, shown_settings, shown_verdict, speed_slider,
+  spin_slider, toss_at, toss_button, toss_handful, toss_quickly,
 }
 
 with test_tabs
@@ -127,6 +127,21 @@ test "a throw that's already in view scrolls nothing" {
     tab.tap(toss_button)
     expect tab.bounding_box(toss_button) == before
   }
+}
+
+test "the toss button is above the sliders only on a low screen, and always follows Wild for Tab" {
+  (width, height, side) = each((375, 667, Side.top), (390, 800, Side.bottom))
+  tab = open_on_phone(width, height)
+  button = tab.bounding_box(toss_button)
+  for slider in [speed_slider, spin_slider].map(it => tab.bounding_box(it)) {
+    match side {
+      :top => expect button.y + button.height <= slider.y
+      :bottom => expect slider.y + slider.height <= button.y
+    }
+  }
+
+  tab.press_in("Wild", "tab")
+  expect tab.is_focused(toss_button)
 }
 
 test "the page fits a phone and a tablet" {

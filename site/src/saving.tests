@@ -3,8 +3,9 @@ import random
 import test_tabs { BrowserTab, css, wait }
 import ./helpers {
   choose_surface, map_shows, met_challenges, open_game, open_save, reload_with_save, save_of,
-  saved_text, saved_tosses, shown_handful, shown_notice, shown_streak, shown_tally, shown_verdict,
-  speed_field, start_over, store_save, toss_at, toss_handful, won_medals,
+  saved_text, saved_tosses, shown_handful, shown_notice, shown_settings, shown_streak, shown_tally,
+  shown_verdict, speed_field, speed_ticks, start_over, store_save, toss_at, toss_handful,
+  toss_quickly, won_medals,
 }
 import ./journal { Attempt }
 import ./launch { Launch, Surface }
@@ -320,4 +321,29 @@ test "when storage is full, a handful still shows, and its ground is still seen"
   tab.click("Exact")
   toss_at(tab, 2400, "Call heads")
   expect shown_tally(tab) == "Heads 1, Tails 0, Edge 0, 3.1% charted"
+}
+
+test "starting over shows the whole map, and keeps every choice, even one that's only typed" {
+  set_time_limit(2m)
+  tab = open_game()
+  for label in ["Wood", "Call tails"] { tab.click(label) }
+  toss_quickly(tab)
+  for label in ["Wild", "Zoom in", "Zoom in"] { tab.click(label) }
+  tab.type(speed_field, "1.2")
+  start_over(tab)
+  expect shown_tally(tab) == nothing_yet and speed_ticks(tab) == "1 1.5 2 2.5 3 3.5 4"
+  expect tab.texts(css(".controls [aria-pressed=true]")) == ["Wood", "Tails", "Wild"]
+  expect shown_settings(tab) == "1.200 2000"
+}
+
+test "a toss and a handful with no call are saved as exactly this text, which opens again" {
+  set_time_limit(2m)
+  tab = open_game()
+  tab.click("No call")
+  toss_quickly(tab)
+  toss_handful(tab, "Wild")
+  expect saved_text(tab)
+    == `{"attempts":[{"surface":"felt","launch":{"speed":2400,"spin":2000}},{"surface":"felt","aim":{"speed":2400,"spin":2000},"hand":"wild"}]}`
+  tab.reload()
+  expect shown_tally(tab) == "Heads 1, Tails 0, Edge 0, 0.0% charted" and shown_notice(tab) == ""
 }

@@ -1,10 +1,10 @@
 // What becomes of a setting that's typed.
 import test_tabs { BrowserTab, css, wait }
 import ./helpers {
-  Presser, aim_at, click_in_place, map_point, open_game, open_on_phone, point_to, press,
-  press_along, read_settings, saved_tosses, shown_button, shown_readout, shown_settings,
-  shown_streak, shown_tally, shown_verdict, speed_field, speed_slider, speed_ticks, spin_field,
-  spin_slider, tap_at, toss_button, toss_quickly,
+  Presser, aim_at, click_in_place, map_point, met_challenges, open_game, open_on_phone, point_to,
+  press, press_along, read_settings, saved_tosses, shown_button, shown_handful, shown_readout,
+  shown_settings, shown_streak, shown_tally, shown_verdict, speed_field, speed_slider, speed_ticks,
+  spin_field, spin_slider, tap_at, toss_button, toss_quickly,
 }
 import ./launch { speed_text }
 
@@ -294,4 +294,26 @@ test "a setting that's typed before a click or a tap is for the next toss that's
 
   expect saved_tosses(tab) == ["felt 1200 2000 heads", "felt 1200 1000 heads"]
   expect shown_settings(tab) == "1.600 1000"
+}
+
+test "a handful is thrown at a speed and a spin that have both just been typed" {
+  set_time_limit(2m)
+  tab = open_game()
+  for label in ["Steady", "Call edge"] { tab.click(label) }
+  tab.type(speed_field, "1.35")
+  tab.type(spin_field, "872")
+  tab.click("Toss a handful")
+  expect shown_settings(tab) == "1.350 872"
+  expect shown_handful(tab)
+    == "121 coins, Heads 59, Tails 0, Edge 62, 62 matched your call of edge. That wins “Find a safe edge”!"
+  expect met_challenges(tab) == ["Find a safe edge"]
+  expect saved_tosses(tab) == ["felt 1350 872 edge steady"]
+}
+
+test "a step after text that isn't a number warns of it, and goes on from the old setting" {
+  tab = open_game()
+  tab.type(speed_field, "fast")
+  tab.click("Speed up")
+  expect tab.is_visible("Speed has to be a number, so it's still 2.400 m/s.")
+  expect shown_settings(tab) == "2.401 2000"
 }

@@ -89,3 +89,21 @@ test "picking the middle coin, or a medal, chooses Exact" {
     expect shown_settings(tab) == "2.319 2000" and shown_button(tab) == "Toss"
   }
 }
+
+test "Home and End go to the ends of a row, and Enter picks the coin" {
+  tab = open_game()
+  toss_handful(tab, "Shaky")
+  tab.focus(css("#coin-60"))
+  for (key, coin) in [
+    ("home", "Heads at 2.350 m/s, 2000°/s"),
+    ("up", "Heads at 2.350 m/s, 2010°/s"),
+    ("end", "Heads at 2.450 m/s, 2010°/s"),
+  ] {
+    tab.press(key)
+    expect (key, tab.is_focused(coin)) == (key, true)
+  }
+
+  tab.press("enter")
+  expect shown_settings(tab) == "2.450 2010" and shown_hand(tab) == "Exact"
+  expect saved_tosses(tab) == ["felt 2400 2000 heads shaky"]
+}
