@@ -33,7 +33,7 @@ claim before saving.record(throw) {
 claim never uses Storage.set except [saving.record, saving.erase, knocks.toggle]
 
 // Whichever control throws, the toss is first brought into view.
-claim before game.toss_or_skip() { stage.bring_into_view called }
+claim before game.throw_or_skip() { stage.bring_into_view called }
 
 action start_over() {
   skip if running
@@ -138,9 +138,10 @@ view SaveNotice() {
   if saving.damage is some(damage) and not game.is_tumbling {
     <p class="save-notice alert warning" role="alert">
       match damage {
-        :tosses(
-          count
-        ) => "{count.with_noun("toss", "tosses")} couldn't be read from your save, and won't count."
+        :throws(count) => {
+          lost = count.with_noun("toss", "tosses")
+          "{lost} couldn't be read from your save, and won't count."
+        }
         :whole_save => "Your save couldn't be read, so this is a fresh start."
       }
     </p>

@@ -147,10 +147,10 @@ test "a safe edge shows its best count until it's won, lasts until starting over
 
 test "a hundred saved handfuls are counted while play goes on, and each of them counts" {
   set_time_limit(2m)
-  entry = `{"surface":"felt","aim":{"speed":SPEED,"spin":2000},"hand":"steady","call":"edge"}`
-  entries = List.filled_by(100, i => entry.replace("SPEED", "{2319 + (99 - i) * 10}"))
+  handful = `{"surface":"felt","aim":{"speed":SPEED,"spin":2000},"hand":"steady","call":"edge"}`
+  handfuls = List.filled_by(100, i => handful.replace("SPEED", "{2319 + (99 - i) * 10}"))
   tab = open_game()
-  store_save(tab, save_of(entries))
+  store_save(tab, save_of(handfuls))
   expect feat_badges(tab) == ["Counting…"]
   toss_at(tab, 1200, "Call tails")
   expect shown_verdict(tab) == ["Tails", "Called it! You charted 4.9% of the map."]

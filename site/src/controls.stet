@@ -48,7 +48,7 @@ view TossButton() {
     }
 
     stage.bring_into_view()
-    if is_skip { game.skip() } else { game.toss_or_skip() }
+    if is_skip { game.skip() } else { game.throw_or_skip() }
   }
 
   <button

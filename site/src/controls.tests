@@ -1,6 +1,6 @@
 import test_tabs { becomes_true, css, wait }
 import ./helpers {
-  Presser, begin_press, end_press, open_game, press, saved_tosses, shown_button, shown_settings,
+  Presser, begin_press, end_press, open_game, press, saved_throws, shown_button, shown_settings,
   shown_tally, shown_verdict, slide_press, toss_button,
 }
 
@@ -37,7 +37,7 @@ test "no press that begins as a skip throws, however the coin lands, and the nex
   tab.click("Slow motion")
   for earlier, landing in Landing.all {
     press(tab, presser, toss_button)
-    expect tab.is_visible("Skip to the end") and saved_tosses(tab).size == earlier
+    expect tab.is_visible("Skip to the end") and saved_throws(tab).size == earlier
 
     begin_press(tab, presser, toss_button)
     match landing {
@@ -51,7 +51,7 @@ test "no press that begins as a skip throws, however the coin lands, and the nex
     // Another key doesn't begin the press again.
     tab.press("x")
     end_press(tab, presser)
-    expect (landing, tab.is_visible("Skip to the end"), saved_tosses(tab).size)
+    expect (landing, tab.is_visible("Skip to the end"), saved_throws(tab).size)
       == (landing, false, earlier + 1)
   }
 }
@@ -88,8 +88,8 @@ test "a press that begins as a skip throws no handful, and the next press throws
   if presser is :mouse | :finger { tab.press_in("Shaky", "enter") } else { tab.click("Shaky") }
   expect shown_button(tab) == "Toss a handful"
   end_press(tab, presser)
-  expect saved_tosses(tab) == ["felt 2400 2000 heads"]
+  expect saved_throws(tab) == ["felt 2400 2000 heads"]
 
   press(tab, presser, toss_button)
-  expect saved_tosses(tab) == ["felt 2400 2000 heads", "felt 2400 2000 heads shaky"]
+  expect saved_throws(tab) == ["felt 2400 2000 heads", "felt 2400 2000 heads shaky"]
 }

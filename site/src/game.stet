@@ -150,7 +150,7 @@ pub fn skip() {
   if @is_tumbling { land() }
 }
 
-pub fn toss_or_skip() {
+pub fn throw_or_skip() {
   spec aimed = with_typed(old @launch, old @typed)
   claim if old @phase is not :tumbling(_, _) and old @hand is none {
     @phase is :tumbling(thrown, _)

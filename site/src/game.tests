@@ -1,6 +1,6 @@
 import test_tabs { BrowserTab, css, wait }
 import ./helpers {
-  aim_at, click_in_place, open_game, point_to, saved_tosses, shown_button, shown_hand,
+  aim_at, click_in_place, open_game, point_to, saved_throws, shown_button, shown_hand,
   shown_handful, shown_streak, shown_tally, shown_verdict, speed_field, speed_slider, spin_field,
   toss_at, toss_handful, toss_quickly,
 }
@@ -120,17 +120,17 @@ test "whatever is changed in midair, the coin lands once, as it was thrown and c
   tab.click("Felt")
   toss_at(tab, 1200, "Call heads")
   tab.type(speed_slider, "2400")
-  earlier = saved_tosses(tab)
+  earlier = saved_throws(tab)
   tab.click("Toss")
   wait(300ms)
-  expect saved_tosses(tab) == earlier
+  expect saved_throws(tab) == earlier
 
   make_change(tab, change)
   expect shown_button(tab) == "Toss" and shown_verdict(tab).is_empty()
   wait(3s)
-  expect saved_tosses(tab) == earlier + ["felt 2400 2000 heads"]
+  expect saved_throws(tab) == earlier + ["felt 2400 2000 heads"]
   toss_quickly(tab)
-  expect saved_tosses(tab) == earlier + ["felt 2400 2000 heads", set_up_by(change)]
+  expect saved_throws(tab) == earlier + ["felt 2400 2000 heads", set_up_by(change)]
 }
 
 test "choosing what's already chosen leaves the coin in the air" {
@@ -138,7 +138,7 @@ test "choosing what's already chosen leaves the coin in the air" {
   tab.type(speed_slider, "4000")
   tab.click("Toss")
   for label in ["Felt", "Call heads", "Speed up"] { tab.click(label) }
-  expect shown_button(tab) == "Skip to the end" and saved_tosses(tab).is_empty()
+  expect shown_button(tab) == "Skip to the end" and saved_throws(tab).is_empty()
 }
 
 test "a reload in midair doesn't take back a wrong call" {
@@ -189,7 +189,7 @@ test "however and whenever the player leaves, what was thrown is saved once, and
     wait(each(0s, 400ms, 1500ms))
   }
 
-  expect saved_tosses(leave(tab, exit)) == thrown
+  expect saved_throws(leave(tab, exit)) == thrown
 }
 
 test "a handful lands at once, is counted in the verdict, and earns nothing" {
@@ -211,7 +211,7 @@ test "a handful lands at once, is counted in the verdict, and earns nothing" {
 
   expect shown_tally(tab) == "Heads 0, Tails 0, Edge 0, 0.0% charted" and shown_streak(tab) == "0/3"
   expect tab.count(css(".met, .won")) == 0 and tab.is_enabled("Start over")
-  expect saved_tosses(tab)
+  expect saved_throws(tab)
     == ["steady", "shaky", "wild", "wild"].map(hand => "felt 2400 2000 heads {hand}")
 }
 
@@ -256,13 +256,13 @@ test "a hand that's chosen in midair lands the coin, and a wrongly called handfu
   tab.click("Toss")
   wait(300ms)
   tab.click("Shaky")
-  expect saved_tosses(tab) == ["felt 2400 2000 heads"] and shown_handful(tab) == ""
+  expect saved_throws(tab) == ["felt 2400 2000 heads"] and shown_handful(tab) == ""
   expect shown_tally(tab) == "Heads 1, Tails 0, Edge 0, 4.9% charted" and shown_streak(tab) == "1/3"
 
   tab.click("Call tails")
   tab.click("Toss a handful")
   tab.reload()
-  expect saved_tosses(tab) == ["felt 2400 2000 heads", "felt 2400 2000 tails shaky"]
+  expect saved_throws(tab) == ["felt 2400 2000 heads", "felt 2400 2000 tails shaky"]
   expect shown_tally(tab) == "Heads 1, Tails 0, Edge 0, 4.9% charted" and shown_streak(tab) == "1/3"
   expect shown_hand(tab) == "Exact"
 }

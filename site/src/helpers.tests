@@ -238,9 +238,9 @@ pub fn reload_with_save(tab: BrowserTab, text: Str) {
 
 pub fn saved_text(tab: BrowserTab) -> Text? { tab.stored(:local, "journal") }
 
-pub fn saved_tosses(tab: BrowserTab) -> List<Text> {
+pub fn saved_throws(tab: BrowserTab) -> List<Text> {
   text = saved_text(tab) else return []
-  json.decode<Saved>(text).attempts.map(it => {
+  json.decode<Saved>(text).throws.map(it => {
     launch = it.launch else it.aim else panic("a throw has its settings")
     hand = if it.hand is some(chosen) { " {chosen.name}" } else { "" }
     "{it.surface.name} {launch.speed} {launch.spin} {it.call?.name else "uncalled"}{hand}"

@@ -11,6 +11,7 @@ const radius_per_streak = 80
 const longest_rewarded_streak = 4
 const edge_radius = 1100
 
+// A single toss, as it was set up and called.
 pub data Attempt { surface: Surface, launch: Launch, call: Face? }
 pub Attempt is Json
 
@@ -29,6 +30,7 @@ fn Throw.has_shown(self, surface: Surface, launch: Launch) -> Bool {
   self is :handful(handful) and handful.surface == surface and handful.covers(launch)
 }
 
+// A single toss once it has been scored. Each is drawn as a dot on its surface's map.
 pub data Entry {
   attempt: Attempt,
   face: Face,

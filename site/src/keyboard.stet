@@ -24,7 +24,7 @@ pub fn press(event: KeyEvent) {
   match order {
     :toss => if not event.repeat {
       stage.bring_into_view()
-      game.toss_or_skip()
+      game.throw_or_skip()
     }
     :call(face) => game.make_call(face)
     :zoom(factor) => viewport.zoom_on_aim(factor)

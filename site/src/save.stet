@@ -1,4 +1,4 @@
-// What's saved, and how it's read: one toss at a time, so that a damaged toss doesn't take the
+// What's saved, and how it's read: one throw at a time, so that a damaged one doesn't take the
 // others with it.
 import json { Json, RawJson }
 import ./coin { Face }
@@ -13,25 +13,28 @@ pub data SavedThrow { surface: Surface, launch: Launch?, aim: Launch?, hand: Han
 
 pub SavedThrow is Json
 
-pub data Saved { attempts: List<SavedThrow> = [] }
-pub Saved is Json { is_saved = true }
+// The key is from before there were handfuls, and players' saves have it.
+pub data Saved { throws: List<SavedThrow> = [] }
 
-data RawSave { attempts: List<RawJson> }
-RawSave is Json
+pub Saved is Json {
+  is_saved = true
+  throws as "attempts"
+}
 
-pub type Damage = tosses(count: Size) | whole_save
+data RawSave { throws: List<RawJson> }
+RawSave is Json { throws as "attempts" }
+
+pub type Damage = throws(count: Size) | whole_save
 
 // What could be read of a save, and what couldn't.
-pub data Reading { attempts: List<Throw> = [], damage: Damage? = none }
+pub data Reading { throws: List<Throw> = [], damage: Damage? = none }
 pub Reading is Json  // A slot asks for this, though it's `write` that makes the text.
 
-pub fn write(reading: Reading) -> Text {
-  json.encode(Saved { attempts: reading.attempts.map(pack) })
-}
+pub fn write(reading: Reading) -> Text { json.encode(Saved { throws: reading.throws.map(pack) }) }
 
 pub fn read(text: Str) -> Reading {
   if json.try_decode<Saved>(text) is some(saved) and json.encode(saved) == text {
-    return Reading { attempts: saved.attempts.map(unpack) }
+    return Reading { throws: saved.throws.map(unpack) }
   }
 
   salvage(text)
@@ -65,36 +68,36 @@ fn unpack(saved: SavedThrow) -> Throw {
 
 // What the page saves opens with the same tosses and handfuls, and no notice.
 pub proof fn reads_back(reading: Reading) {
-  claim read(write(reading)) == Reading { attempts: reading.attempts, damage: none }
+  claim read(write(reading)) == Reading { throws: reading.throws, damage: none }
 }
 
 // Reads a save that isn't just as the page wrote it.
 fn salvage(text: Str) -> Reading {
-  // Each toss that can be read is kept, in order, and all the others are counted.
+  // Each throw that can be read is kept, in order, and all the others are counted.
   claim if json.try_decode<RawSave>(text) is some(raw) {
-    lost = raw.attempts.count(entry => read_attempt(entry) is none)
-    result.attempts == raw.attempts.filter_map(read_attempt)
-      and result.damage == if lost == 0 { none } else { some(Damage.tosses(lost)) }
+    lost = raw.throws.count(it => read_throw(it) is none)
+    result.throws == raw.throws.filter_map(read_throw)
+      and result.damage == if lost == 0 { none } else { some(Damage.throws(lost)) }
   } else {
-    result.attempts.is_empty() and result.damage == some(:whole_save)
+    result.throws.is_empty() and result.damage == some(:whole_save)
   }
 
   raw = json.try_decode<RawSave>(text) else return Reading { damage: Damage.whole_save }
-  attempts = raw.attempts.filter_map(read_attempt)
-  lost = raw.attempts.size - attempts.size
-  Reading { attempts, damage: if lost > 0 { Damage.tosses(lost) } else { none } }
+  throws = raw.throws.filter_map(read_throw)
+  lost = raw.throws.size - throws.size
+  Reading { throws, damage: if lost > 0 { Damage.throws(lost) } else { none } }
 }
 
-fn read_attempt(entry: RawJson) -> Throw? {
-  saved = try json.try_decode<SavedThrow>(entry.text())
+fn read_throw(raw: RawJson) -> Throw? {
+  saved = try json.try_decode<SavedThrow>(raw.text())
   usual_fields = if saved.hand is none { 2 } else { 3 }
-  if saved.call is none and may_hide_a_call(entry, usual_fields) { return none }
+  if saved.call is none and may_hide_a_call(raw, usual_fields) { return none }
   unpack(saved)
 }
 
 // A toss or a handful with no call is saved without that field. An extra one could be a call whose
 // name is damaged, and to read that as no call would be a guess.
-fn may_hide_a_call(entry: RawJson, usual_fields: Int) -> Bool {
-  fields = json.try_decode<Map<Text, RawJson>>(entry.text()) else return true
+fn may_hide_a_call(raw: RawJson, usual_fields: Int) -> Bool {
+  fields = json.try_decode<Map<Text, RawJson>>(raw.text()) else return true
   fields.size > usual_fields and not fields.has("call")
 }

@@ -17,20 +17,20 @@ var copies = copy_keys()
 pub live damage = @saved.value.damage
 pub live is_empty = @journal.throws.is_empty() and @damage is none and @copies.is_empty()
 
-task follow_saved_attempts {
+task follow_saved_throws {
   restart on @saved.value
 
-  @journal.catch_up(@saved.value.attempts)
+  @journal.catch_up(@saved.value.throws)
 }
 
 pub fn record(throw: Throw) {
   copy_if_damaged()
   @saved.change(it => {
-    it.attempts.push(throw)
+    it.throws.push(throw)
     it.damage = none
   })
 
-  @journal.catch_up(@saved.value.attempts)
+  @journal.catch_up(@saved.value.throws)
 }
 
 pub fn erase() {

@@ -3,7 +3,7 @@ import random
 import test_tabs { BrowserTab, css, wait }
 import ./helpers {
   choose_surface, map_shows, met_challenges, open_game, open_save, reload_with_save, save_of,
-  saved_text, saved_tosses, shown_handful, shown_notice, shown_settings, shown_streak, shown_tally,
+  saved_text, saved_throws, shown_handful, shown_notice, shown_settings, shown_streak, shown_tally,
   shown_verdict, speed_field, speed_ticks, start_over, store_save, toss_at, toss_handful,
   toss_quickly, won_medals,
 }
@@ -146,8 +146,8 @@ test "a journal from the first version keeps its dots, patches and medals" {
 }
 
 // Most of these would leave a dot on stone if they were guessed at, rounded or brought into range.
-fn damaged_entries() -> List<Text> {
-  var entries: List<Text> = ["7", "null", "[]", `{}`, `"stone"`, "[{edge_on_stone}]"]
+fn damaged_throws() -> List<Text> {
+  var texts: List<Text> = ["7", "null", "[]", `{}`, `"stone"`, "[{edge_on_stone}]"]
   for (sound, damaged) in [
     ("3200", "799"), ("3200", "4001"), ("3000", "799"), ("3000", "4001"), ("3200", "-3200"),
     ("3200", "3200.4"), ("3200", "1e999"), ("3200", "18446744073709554816"), ("3200", `"3200"`),
@@ -155,10 +155,10 @@ fn damaged_entries() -> List<Text> {
     (`"stone"`, "2"), (`"surface":"stone",`, ""), ("launch", "lunch"), ("edge", "rim"),
     (`"edge"`, "false"), ("call", "cell"),
   ] {
-    entries.push(edge_on_stone.replace(sound, damaged))
+    texts.push(edge_on_stone.replace(sound, damaged))
   }
 
-  entries
+  texts
 }
 
 fn shown_progress(tab: BrowserTab) -> List<Text> {
@@ -171,22 +171,22 @@ fn shown_progress(tab: BrowserTab) -> List<Text> {
 test "whatever is damaged and wherever it is, the game goes as if those tosses were never made" {
   set_time_limit(2m)
   var rng = random.new(each(1, 2, 3))
-  var entries: List<Text> = [heads_on_felt, heads_on_felt.replace("heads", "tails")]
-  for attempt in old_attempts[..6] { entries.push(attempt) }
-  rng.shuffle(edit entries)
-  tab = open_save(save_of(entries))
+  var texts: List<Text> = [heads_on_felt, heads_on_felt.replace("heads", "tails")]
+  for attempt in old_attempts[..6] { texts.push(attempt) }
+  rng.shuffle(edit texts)
+  tab = open_save(save_of(texts))
   expect shown_notice(tab) == ""
   progress = shown_progress(tab)
   toss_at(tab, 1200, "No call")
-  tosses = saved_tosses(tab)
+  tosses = saved_throws(tab)
 
-  for entry in damaged_entries() { entries.insert(rng.below(entries.size + 1), entry) }
-  reload_with_save(tab, save_of(entries))
+  for text in damaged_throws() { texts.insert(rng.below(texts.size + 1), text) }
+  reload_with_save(tab, save_of(texts))
   expect shown_progress(tab) == progress
   expect shown_notice(tab) == "25 tosses couldn't be read from your save, and won't count."
   toss_at(tab, 1200, "No call")
-  expect saved_tosses(tab) == tosses and tosses.size == 9
-  expect tab.stored(:local, "journal.unread") == save_of(entries)
+  expect saved_throws(tab) == tosses and tosses.size == 9
+  expect tab.stored(:local, "journal.unread") == save_of(texts)
 }
 
 test "every damaged save is kept through later tosses, until the player starts over" {
@@ -201,7 +201,7 @@ test "every damaged save is kept through later tosses, until the player starts o
     expect (text, shown_notice(tab)) == (text, whole_save_lost)
     expect shown_tally(tab) == nothing_yet
     toss_at(tab, 1200, "No call")
-    expect saved_tosses(tab) == ["felt 1200 2000 uncalled"]
+    expect saved_throws(tab) == ["felt 1200 2000 uncalled"]
   }
 
   expect saves.all(text => stored_texts(tab).has(text))
@@ -230,7 +230,7 @@ test "two tabs that toss at once over a damaged save keep its readable tosses, o
   first.click("Toss it again")
   second.click("Toss")
   wait(3s)
-  expect saved_tosses(first)
+  expect saved_throws(first)
     == ["stone 3200 3000 edge", "felt 1200 2000 uncalled", "felt 2400 2000 heads"]
 
   // The edge began a streak, so the patch on felt has a radius of 480.
@@ -290,7 +290,7 @@ test "a handful of an unknown hand is one damaged toss, and a new handful ends t
 
   toss_handful(tab, "Wild")
   expect shown_notice(tab) == "" and tab.stored(:local, "journal.unread") == damaged
-  expect saved_tosses(tab) == ["felt 2400 2000 heads", "felt 2400 2000 heads wild"]
+  expect saved_throws(tab) == ["felt 2400 2000 heads", "felt 2400 2000 heads wild"]
 }
 
 test "a handful reaches another window, even while its coin is in the air, and either can erase it" {
@@ -299,7 +299,7 @@ test "a handful reaches another window, even while its coin is in the air, and e
   second.click("Toss")
   toss_handful(first, "Shaky")
   wait(3s)
-  expect saved_tosses(first) == ["felt 2400 2000 heads shaky", "felt 2400 2000 heads"]
+  expect saved_throws(first) == ["felt 2400 2000 heads shaky", "felt 2400 2000 heads"]
   expect shown_handful(first).starts_with("121 coins") and shown_verdict(second)[0] == "Heads"
   for tab in [first, second] {
     expect shown_tally(tab) == "Heads 1, Tails 0, Edge 0, 3.1% charted"

@@ -2,7 +2,7 @@
 import test_tabs { BrowserTab, css, wait }
 import ./helpers {
   Presser, aim_at, click_in_place, map_point, met_challenges, open_game, open_on_phone, point_to,
-  press, press_along, read_settings, saved_tosses, shown_button, shown_handful, shown_readout,
+  press, press_along, read_settings, saved_throws, shown_button, shown_handful, shown_readout,
   shown_settings, shown_streak, shown_tally, shown_verdict, speed_field, speed_slider, speed_ticks,
   spin_field, spin_slider, tap_at, toss_button, toss_quickly,
 }
@@ -31,7 +31,7 @@ test "a finger on the slider replaces a typed speed, in the field and in the tos
   expect shown_readout(tab) == "{speed_text(speed)} m/s, 2000°/s: Heads"
 
   tap_toss_and_skip(tab)
-  expect saved_tosses(tab) == ["felt 2400 2000 heads", "felt {speed} 2000 heads"]
+  expect saved_throws(tab) == ["felt 2400 2000 heads", "felt {speed} 2000 heads"]
   expect shown_tally(tab).starts_with("Heads 2, Tails 0, Edge 0") and shown_streak(tab) == "1/3"
 }
 
@@ -48,7 +48,7 @@ test "a finger on the spin's slider replaces a typed spin, and keeps a typed spe
   press_along(tab, :finger, spin_slider, 0.65, 0.9)
   second = slider_setting(tab, spin_slider)
   tap_toss_and_skip(tab)
-  expect second > first and saved_tosses(tab)[1] == "felt 1200 {second} heads"
+  expect second > first and saved_throws(tab)[1] == "felt 1200 {second} heads"
 }
 
 test "a click on a zoomed map aims at what the readout showed, though a speed was typed" {
@@ -84,7 +84,7 @@ test "a tap on the dot, or straight above it, replaces a typed speed, and a tap 
 
   tab.type(speed_field, "1.2")
   tap_toss_and_skip(tab)
-  expect saved_tosses(tab)[1] == "felt 1200 2000 heads"
+  expect saved_throws(tab)[1] == "felt 1200 2000 heads"
   expect shown_verdict(tab)[0] == "Tails" and shown_streak(tab) == "0/3"
 }
 
@@ -149,10 +149,10 @@ test "whatever follows typing, each setting is the last one chosen, and is shown
 
     expect (gesture, shown_settings(tab)) == (gesture, "{speed_text(speed)} {spin}")
 
-    earlier = saved_tosses(tab).size
+    earlier = saved_throws(tab).size
     press(tab, presser, toss_button)
     if tab.is_visible("Skip to the end") { tab.press("f") }
-    expect saved_tosses(tab)[earlier].starts_with("felt {speed} {spin} ")
+    expect saved_throws(tab)[earlier].starts_with("felt {speed} {spin} ")
     expect slider_settings(tab) == (speed, spin)
     expect read_settings(tab) == "{speed_text(speed)} {spin}"
   }
@@ -167,7 +167,7 @@ test "a click aims at what the readout showed, though a speed was typed in midai
   read_out = read_settings(tab)
   click_in_place(tab)
   expect shown_settings(tab) == read_out and read_out != "2.400 2000"
-  expect saved_tosses(tab) == ["felt 2400 2000 heads"]
+  expect saved_throws(tab) == ["felt 2400 2000 heads"]
 }
 
 type Exit = enter | tab_key | click | tap | click_given_up
@@ -221,7 +221,7 @@ test "text that isn't a number is replaced without a warning by a later choice" 
   expect shown_settings(tab) == "2.400 2000" and not tab.is_visible(warning)
   tab.type(speed_field, "fast")
   toss_quickly(tab)
-  expect saved_tosses(tab) == ["felt 2400 2000 heads"] and tab.is_visible(warning)
+  expect saved_throws(tab) == ["felt 2400 2000 heads"] and tab.is_visible(warning)
 }
 
 test "a typed speed becomes the nearest one that's allowed" {
@@ -292,7 +292,7 @@ test "a setting that's typed before a click or a tap is for the next toss that's
     expect (typed, shown_button(tab)) == (typed, label_after)
   }
 
-  expect saved_tosses(tab) == ["felt 1200 2000 heads", "felt 1200 1000 heads"]
+  expect saved_throws(tab) == ["felt 1200 2000 heads", "felt 1200 1000 heads"]
   expect shown_settings(tab) == "1.600 1000"
 }
 
@@ -307,7 +307,7 @@ test "a handful is thrown at a speed and a spin that have both just been typed" 
   expect shown_handful(tab)
     == "121 coins, Heads 59, Tails 0, Edge 62, 62 matched your call of edge. That wins “Find a safe edge”!"
   expect met_challenges(tab) == ["Find a safe edge"]
-  expect saved_tosses(tab) == ["felt 1350 872 edge steady"]
+  expect saved_throws(tab) == ["felt 1350 872 edge steady"]
 }
 
 test "a step after text that isn't a number warns of it, and goes on from the old setting" {

@@ -16,7 +16,7 @@ import ./viewport
 
 const opening_ms = 700.0
 
-live dots = saving.journal.entries_on(game.surface)
+live entries = saving.journal.entries_on(game.surface)
 live handfuls = scoring.handfuls.filter(handful => handful.surface == game.surface)
 live percent = percent_charted(charting.patches)
 
@@ -50,7 +50,7 @@ pub view MapPanel() {
         for face in Face.all {
           <li>
             <span class="swatch face-{face.name}"></span>
-            "{face.title} {@dots.count(entry => entry.face == face)}"
+            "{face.title} {@entries.count(entry => entry.face == face)}"
           </li>
         }
       </ul>
@@ -69,7 +69,7 @@ pub view MapPanel() {
     <div class="plot">
       <div class="frame">
         <MapCanvas/>
-        if @dots.is_empty() and @handfuls.is_empty() and game.hand is none {
+        if @entries.is_empty() and @handfuls.is_empty() and game.hand is none {
           <p class="unexplored">
             <strong>"A pattern is hiding here."</strong>
             "Every point is one exact toss. Call one right to uncover the map around it."
@@ -114,7 +114,7 @@ view MapCanvas() {
   task paint {
     restart on @size,
       viewport.region,
-      @dots,
+      @entries,
       game.launch,
       charting.chart,
       @opened,
@@ -129,7 +129,7 @@ view MapCanvas() {
     sheet.draw_grid()
     sheet.draw_patches(charting.patches, @opened, charting.chart)
     sheet.draw_seen(@handfuls)
-    sheet.draw_dots(@dots)
+    sheet.draw_dots(@entries)
     sheet.draw_aim(game.launch)
     if game.hand is some(hand) { sheet.draw_reach(game.launch, hand) }
     if game.tray is some(tray) { sheet.draw_marks(tray) }

@@ -1,7 +1,7 @@
 import test_tabs { BoundingBox, BrowserTab, css, wait }
 import ../helpers {
   aim_at, click_in_place, map_point, open_game, open_with_a_patch, point_to, read_settings,
-  saved_tosses, shown_handful, shown_readout, shown_settings, shown_tally, speed_field,
+  saved_throws, shown_handful, shown_readout, shown_settings, shown_tally, speed_field,
   speed_slider, spin_field, start_over, toss_at, toss_handful, zoom_right_in,
 }
 
@@ -109,7 +109,7 @@ test "pointing lands no coin, clears no tray and saves nothing" {
   tab = open_with_a_patch()
   tab.click("Toss it again")
   for speed in [2200, 2400, 2600] { point_to(tab, speed, 1900) }
-  expect tab.is_visible("Skip to the end") and saved_tosses(tab).size == 1
+  expect tab.is_visible("Skip to the end") and saved_throws(tab).size == 1
   wait(3s)
   expect shown_tally(tab) == "Heads 2, Tails 0, Edge 0, 4.9% charted"
 
@@ -117,7 +117,7 @@ test "pointing lands no coin, clears no tray and saves nothing" {
   for speed in [2200, 2400, 2600] { point_to(tab, speed, 1900) }
   expect shown_handful(tab).starts_with("121 coins, Heads 119, Tails 0, Edge 2,")
   expect shown_settings(tab) == "2.400 2000"
-  expect saved_tosses(tab)
+  expect saved_throws(tab)
     == ["felt 2400 2000 heads", "felt 2400 2000 heads", "felt 2400 2000 heads shaky"]
 }
 

@@ -35,14 +35,14 @@ fn Region.launch_at(self, place: Vec2<F64>) -> Launch {
   }
 }
 
-// A point within `reach` of a dot picks that dot, so that an earlier toss can be repeated exactly.
-pub fn Region.pick(self, point: Vec2<F64>, dots: [Launch], reach: F64) -> Launch {
-  nearest = dots.min_by(dot => @distance(point, dot)) else return @launch_at(point)
-  if @distance(point, nearest) <= reach { nearest } else { @launch_at(point) }
+// A place within `reach` of a dot picks that dot, so that an earlier toss can be repeated exactly.
+pub fn Region.pick(self, place: Vec2<F64>, dot_launches: [Launch], reach: F64) -> Launch {
+  nearest = dot_launches.min_by(it => @distance(place, it)) else return @launch_at(place)
+  if @distance(place, nearest) <= reach { nearest } else { @launch_at(place) }
 }
 
-fn Region.distance(self, point: Vec2<F64>, dot: Launch) -> F64 {
-  (@place(dot.speed, dot.spin) - point).length()
+fn Region.distance(self, place: Vec2<F64>, launch: Launch) -> F64 {
+  (@place(launch.speed, launch.spin) - place).length()
 }
 
 // How far apart the closest samples are. Any closer, and they'd be too fine to see.

@@ -21,10 +21,10 @@ pub live region = Region.shown_by(@view_zoom)
 
 var pointers = gestures.Pointers.new()
 
-live dots = saving.journal.entries_on(game.surface).map(entry => entry.attempt.launch)
+live dot_launches = saving.journal.entries_on(game.surface).map(entry => entry.attempt.launch)
 
 // What a click would aim at, while a mouse is over the map.
-pub live under_mouse: Launch? = mouse.spot.map(spot => pick(spot, @region, @dots))
+pub live under_mouse: Launch? = mouse.spot.map(spot => pick(spot, @region, @dot_launches))
 
 fn pick(spot: Spot, shown: Region, launches: [Launch]) -> Launch {
   shown.pick(spot.at / spot.width, launches, dot_radius / spot.width)
@@ -49,7 +49,7 @@ pub fn move(event: PointerEvent) {
 pub fn lift(event: PointerEvent) {
   if @pointers.count() == 0 { return }
   if @pointers.lift(event) {
-    game.aim(pick(Spot.of(event), @region, @dots))
+    game.aim(pick(Spot.of(event), @region, @dot_launches))
   } else if not event.touch {
     // A drag has left the field. Entered any later, its setting would take the mouse's readout.
     game.enter_typed()

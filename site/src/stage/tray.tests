@@ -1,6 +1,6 @@
 import test_tabs { BrowserTab, css, wait }
 import ../helpers {
-  Presser, aim_at, met_challenges, open_game, press, saved_tosses, shown_button, shown_hand,
+  Presser, aim_at, met_challenges, open_game, press, saved_throws, shown_button, shown_hand,
   shown_settings, shown_streak, shown_tally, shown_verdict, toss_at, toss_handful, won_medals,
 }
 import ../launch { Launch, Surface }
@@ -35,7 +35,7 @@ test "a coin that's picked by mouse, finger or key is aimed at exactly, and isn'
   press(tab, presser, coin)
   expect shown_settings(tab) == "2.320 2000" and shown_hand(tab) == "Exact"
   expect shown_button(tab) == "Toss" and tab.count(css(".tray, .won")) == 0
-  expect saved_tosses(tab) == ["felt 2319 2000 edge steady"]
+  expect saved_throws(tab) == ["felt 2319 2000 edge steady"]
 
   for _ in 0..2 { tab.press("f") }
   expect shown_verdict(tab)[0] == "Edge" and won_medals(tab) == ["Felt"]
@@ -105,5 +105,5 @@ test "Home and End go to the ends of a row, and Enter picks the coin" {
 
   tab.press("enter")
   expect shown_settings(tab) == "2.450 2010" and shown_hand(tab) == "Exact"
-  expect saved_tosses(tab) == ["felt 2400 2000 heads shaky"]
+  expect saved_throws(tab) == ["felt 2400 2000 heads shaky"]
 }
