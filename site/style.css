@@ -227,10 +227,10 @@ h1 { font-size: 1.85rem; color: var(--chalk) }
 .challenges .badge { margin-inline-start: 0.4rem }
 .challenges .final { flex-basis: 22rem; border-color: rgb(236 230 218 / 0.4) }
 .challenges .met { background: rgb(126 240 200 / 0.06) }
-.feats { margin-top: -0.4rem }
-.feats li { flex-basis: 17rem; padding-block: 0.25rem }
-.feats li > div { display: flex; flex-wrap: wrap; align-items: center; gap: 0 0.5rem; min-height: 1.5rem }
-.feats .badge { margin: 0 }
+.handful-challenges { margin-top: -0.4rem }
+.handful-challenges li { flex-basis: 17rem; padding-block: 0.25rem }
+.handful-challenges li > div { display: flex; flex-wrap: wrap; align-items: center; gap: 0 0.5rem; min-height: 1.5rem }
+.handful-challenges .badge { margin: 0 }
 .mark { display: flex; color: var(--muted-foreground) }
 .met .mark { color: var(--mint) }
 
@@ -266,8 +266,8 @@ dialog.help { width: 40rem }
   main > header { align-items: start }
   h1 { font-size: 1.45rem }
   .stage { min-height: min(66vw, 22rem, var(--room)) }
-  .feats li { padding-block: 0.5rem }
-  .feats small { flex-basis: 100% }
+  .handful-challenges li { padding-block: 0.5rem }
+  .handful-challenges small { flex-basis: 100% }
   .unexplored { top: 8% }
   .key { order: 1; flex-basis: 100% }
 }

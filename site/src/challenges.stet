@@ -1,72 +1,64 @@
-// The challenges, with a medal for an edge on each surface, and then those that take a handful.
+// Lists the challenges: those that take single tosses, and then those that take a handful.
 import icons { Icon }
-import ./feats { Feat, edges_wanted }
+import ./counting
 import ./game
-import ./goals { Goal, winning_launch }
+import ./handful_challenges { HandfulChallenge, edges_wanted }
 import ./launch { Surface }
 import ./saving
-import ./scoring
+import ./toss_challenges { TossChallenge, winning_launch }
 
 pub view Challenges() {
   <ol class="challenges" aria-label="Challenges">
-    for goal in Goal.all { <Challenge goal={goal}/> }
-    <FinalChallenge/>
+    for challenge in TossChallenge.all { <TossCard challenge={challenge}/> }
   </ol>
-  <ol class="challenges feats" aria-label="Challenges for a handful">
-    for feat in Feat.all { <HandfulChallenge feat={feat}/> }
+  <ol class="challenges handful-challenges" aria-label="Challenges for a handful">
+    for challenge in HandfulChallenge.all { <HandfulCard challenge={challenge}/> }
   </ol>
 }
 
-view Challenge(goal: Goal) {
-  live is_met = goal.is_met(saving.journal)
+view TossCard(challenge: TossChallenge) {
+  live is_met = challenge.is_met(saving.journal)
+  live progress: Text? = if @is_met { none } else { challenge.progress(saving.journal) }
 
-  <li class.met={@is_met}>
-    <Tick is_met={@is_met}/>
-    <div>
-      <strong>{goal.title}</strong>
-      if not @is_met and goal.progress(saving.journal) is some(progress) {
-        <span class="badge">{progress}</span>
-      }
-      <small>{goal.hint}</small>
-    </div>
-  </li>
+  <Card
+    class.final={challenge == :edge}
+    title={challenge.title}
+    hint={challenge.hint(saving.journal)}
+    is_met={@is_met}
+    progress={@progress}
+  >
+    if challenge == :edge {
+      for surface in Surface.all { <Medal surface={surface}/> }
+    }
+  </Card>
 }
 
-view HandfulChallenge(feat: Feat) {
-  live is_won = scoring.book.is_won(feat, scoring.handfuls)
-  live is_counting = scoring.handfuls.any(handful => scoring.book.awaits(feat, handful))
+view HandfulCard(challenge: HandfulChallenge) {
+  live is_met = counting.counted.is_met(challenge, saving.handfuls)
+  live progress: Text? = if @is_met {
+    none
+  } else if saving.handfuls.any(handful => counting.counted.awaits(challenge, handful)) {
+    "Counting…"
+  } else if challenge == :safe_edge {
+    "{counting.counted.most_edges(saving.handfuls)}/{edges_wanted}"
+  } else {
+    none
+  }
 
-  <li class.met={@is_won}>
-    <Tick is_met={@is_won}/>
-    <div>
-      <strong>{feat.title}</strong>
-      if not @is_won and @is_counting {
-        <span class="badge">"Counting…"</span>
-      } else if not @is_won and feat == :safe_edge {
-        <span class="badge">"{scoring.book.most_edges(scoring.handfuls)}/{edges_wanted}"</span>
-      }
-      <small>{feat.hint}</small>
-    </div>
-  </li>
+  <Card title={challenge.title} hint={challenge.hint} is_met={@is_met} progress={@progress}/>
 }
 
-view FinalChallenge() {
-  live medal_count =
-    Surface.all.count(surface => winning_launch(saving.journal, surface) is not none)
-
-  <li class="final" class.met={@medal_count > 0}>
-    <Tick is_met={@medal_count > 0}/>
+view Card(title: Str, hint: Str, is_met: Bool, progress: Text?, children: view(), ...li) {
+  <li class.met={is_met} ...>
+    <span class="mark" role="img" aria-label={if is_met { "Done" } else { "To do" }}>
+      <Icon name={if is_met { icons.circle_check } else { icons.circle }}/>
+    </span>
     <div>
-      <strong>"Land it on its edge"</strong>
-      <small>
-        match @medal_count {
-          0 => "Zoom in on a white sliver."
-          1 | 2 => "Now try another surface."
-          else => "All three. That wasn't luck."
-        }
-      </small>
+      <strong>{title}</strong>
+      if progress is some(text) { <span class="badge">{text}</span> }
+      <small>{hint}</small>
     </div>
-    for surface in Surface.all { <Medal surface={surface}/> }
+    children()
   </li>
 }
 
@@ -86,10 +78,4 @@ view Medal(surface: Surface) {
   } else {
     <span class="medal" role="img" aria-label="No edge on {surface.name} yet">{surface.title}</span>
   }
-}
-
-view Tick(is_met: Bool) {
-  <span class="mark" role="img" aria-label={if is_met { "Done" } else { "To do" }}>
-    <Icon name={if is_met { icons.circle_check } else { icons.circle }}/>
-  </span>
 }

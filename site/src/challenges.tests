@@ -69,7 +69,7 @@ test "the edge's hint follows the medals, and a medal's tip gives its settings" 
     == "Set it up again: 2.319 m/s, 2000°/s"
 }
 
-fn feat_badges(tab: BrowserTab) -> List<Text> { tab.texts(css(".feats .badge")) }
+fn handful_badges(tab: BrowserTab) -> List<Text> { tab.texts(css(".handful-challenges .badge")) }
 
 test "the shake is beaten by a whole handful on stone, all as called" {
   set_time_limit(2m)
@@ -117,17 +117,17 @@ test "a safe edge shows its best count until it's won, lasts until starting over
   tab = open_game()
   aim_at(tab, 1350, 872)
   toss_handful(tab, "Steady")
-  expect feat_badges(tab) == ["0/61"]
+  expect handful_badges(tab) == ["0/61"]
   tab.click("Call edge")
   for speed in [2319, 2400] {
     aim_at(tab, speed, 2000)
     tab.press("f")
-    expect feat_badges(tab) == ["37/61"]
+    expect handful_badges(tab) == ["37/61"]
   }
 
   tab.reload()
   wait(100ms)
-  expect feat_badges(tab) == ["37/61"] and met_challenges(tab).is_empty()
+  expect handful_badges(tab) == ["37/61"] and met_challenges(tab).is_empty()
 
   aim_at(tab, 1350, 872)
   tab.click("Call edge")
@@ -135,14 +135,14 @@ test "a safe edge shows its best count until it's won, lasts until starting over
   expect shown_handful(tab)
     == "121 coins, Heads 59, Tails 0, Edge 62, 62 matched your call of edge. That wins “Find a safe edge”!"
   for _ in 0..2 {
-    expect met_challenges(tab) == ["Find a safe edge"] and feat_badges(tab).is_empty()
+    expect met_challenges(tab) == ["Find a safe edge"] and handful_badges(tab).is_empty()
     expect won_medals(tab).is_empty()
     tab.reload()
     wait(100ms)
   }
 
   start_over(tab)
-  expect met_challenges(tab).is_empty() and feat_badges(tab) == ["0/61"]
+  expect met_challenges(tab).is_empty() and handful_badges(tab) == ["0/61"]
 }
 
 test "a hundred saved handfuls are counted while play goes on, and each of them counts" {
@@ -151,8 +151,8 @@ test "a hundred saved handfuls are counted while play goes on, and each of them 
   handfuls = List.filled_by(100, i => handful.replace("SPEED", "{2319 + (99 - i) * 10}"))
   tab = open_game()
   store_save(tab, save_of(handfuls))
-  expect feat_badges(tab) == ["Counting…"]
+  expect handful_badges(tab) == ["Counting…"]
   toss_at(tab, 1200, "Call tails")
   expect shown_verdict(tab) == ["Tails", "Called it! You charted 4.9% of the map."]
-  expect becomes_true(5s, () => feat_badges(tab) == ["37/61"])
+  expect becomes_true(5s, () => handful_badges(tab) == ["37/61"])
 }

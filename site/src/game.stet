@@ -2,13 +2,13 @@
 import browser
 import widgets/toasts
 import ./coin { Face }
+import ./counting
 import ./handful { Hand, Handful, Tray }
 import ./journal { Attempt }
 import ./knocks
 import ./launch { Dial, Launch, Setting, Surface, nearest_setting, read_setting }
 import ./replay
 import ./saving
-import ./scoring
 import ./toss { Toss }
 import ./verdict { Verdict }
 
@@ -177,7 +177,7 @@ fn scatter(hand: Hand) {
 
   handful = Handful { surface: @surface, aim: @launch, hand, call: @call }
   landed = Tray(handful)
-  scoring.add(landed)
+  counting.add(landed)
   saving.record(:handful(handful))
   @phase = :scattered(landed)
 }

@@ -98,7 +98,7 @@ test "on any screen, a throw from anywhere on the page is in view, and nothing o
   for label in ["Call edge", hand] { tab.click(label) }
   for screen in some_screens(seed) {
     tab.resize(screen.width, screen.height)
-    for place in ["h1", ".feats li:last-child"] {
+    for place in ["h1", ".handful-challenges li:last-child"] {
       tab.hover(css(place))
       tab.press("f")
       expect (screen, out_of_view(tab, screen, [".stage", ".toss"])) == (screen, [])

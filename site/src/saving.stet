@@ -14,6 +14,7 @@ live other_tabs = storage.watch(save_key, on.outside_change: @copies = copy_keys
 pub var journal = Journal()
 var copies = copy_keys()
 
+pub live handfuls = @journal.handfuls()
 pub live damage = @saved.value.damage
 pub live is_empty = @journal.throws.is_empty() and @damage is none and @copies.is_empty()
 

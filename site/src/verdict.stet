@@ -1,10 +1,10 @@
 // What the player is told when the coin has come to rest.
 import ./coin { Face }
-import ./feats { Feat }
-import ./goals { winning_launch }
 import ./handful { Tray }
+import ./handful_challenges { HandfulChallenge }
 import ./journal { Entry, Journal }
 import ./patch { percent_charted }
+import ./toss_challenges { winning_launch }
 
 pub data Verdict { face: Face, remark: Text }
 
@@ -52,6 +52,7 @@ pub fn remark_on_handful(tray: Tray) -> Text {
     "You made no call."
   }
 
-  feat = Feat.all.first_where(it => it.is_won_by(tray.handful, tray.counts)) else return on_call
-  "{on_call} That wins “{feat.title}”!"
+  challenge = HandfulChallenge.all.first_where(it => it.is_met_by(tray.handful, tray.counts))
+    else return on_call
+  "{on_call} That wins “{challenge.title}”!"
 }

@@ -7,7 +7,6 @@ import ../drawing { fresh_pen, size_of }
 import ../game
 import ../patch { percent_charted }
 import ../saving
-import ../scoring
 import ./charting
 import ./layers { Sheet }
 import ./mouse
@@ -17,7 +16,7 @@ import ./viewport
 const opening_ms = 700.0
 
 live entries = saving.journal.entries_on(game.surface)
-live handfuls = scoring.handfuls.filter(handful => handful.surface == game.surface)
+live handfuls = saving.handfuls.filter(handful => handful.surface == game.surface)
 live percent = percent_charted(charting.patches)
 
 // How far the newest patch has opened, from 0 to 1.

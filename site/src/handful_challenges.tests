@@ -2,13 +2,23 @@ import ./coin { Face }
 import ./handful { Hand }
 import ./launch { Launch, Surface }
 
-fn won(hand: Hand, surface: Surface, call: Face?, heads: Size, tails: Size, edges: Size) -> Text {
+fn met_by(
+  hand: Hand,
+  surface: Surface,
+  call: Face?,
+  heads: Size,
+  tails: Size,
+  edges: Size,
+) -> Text {
   handful = Handful { surface, aim: Launch { speed: 2400, spin: 2000 }, hand, call }
   counts = Counts { thrown: heads + tails + edges, heads, tails, edges }
-  Feat.all.filter(feat => feat.is_won_by(handful, counts)).map(feat => feat.name).join(" ")
+  HandfulChallenge.all
+    .filter(challenge => challenge.is_met_by(handful, counts))
+    .map(challenge => challenge.name)
+    .join(" ")
 }
 
-test won {
+test met_by {
   :shaky, :stone, :heads, 121, 0, 0  => "shake"
   :shaky, :stone, :heads, 120, 0, 1  => ""
   :shaky, :wood, :heads, 121, 0, 0   => ""
@@ -38,8 +48,8 @@ test "only a whole Steady handful that's called edge counts toward a safe edge" 
     others.push(Handful { ..whole, aim: Launch { speed, spin: 804 } })
   }
 
-  var book = Scorebook()
-  for handful in others + [whole] { book.add(Tray(handful)) }
+  var counted = CountedTrays()
+  for handful in others + [whole] { counted.add(Tray(handful)) }
   expect others[2..].any(handful => Tray(handful).counts.edges > 0)
-  expect book.most_edges(others) == 0 and book.most_edges(others + [whole]) == 37
+  expect counted.most_edges(others) == 0 and counted.most_edges(others + [whole]) == 37
 }

@@ -1,20 +1,19 @@
 // Counts the coins of saved handfuls, for their challenges. A hundred can take seconds, so workers
 // do it while play goes on.
 import worker
-import ./feats { Feat, Scorebook }
 import ./handful { Handful, Tray }
+import ./handful_challenges { CountedTrays, HandfulChallenge }
 import ./saving
 
-pub var book = Scorebook()
-pub live handfuls = saving.journal.handfuls()
+pub var counted = CountedTrays()
 
-pub fn add(tray: Tray) { @book.add(tray) }
+pub fn add(tray: Tray) { @counted.add(tray) }
 
 task count_saved_handfuls {
-  restart on @handfuls
+  restart on saving.handfuls
 
-  for handful in @handfuls {
-    if Feat.all.any(feat => @book.awaits(feat, handful)) { count(handful) }
+  for handful in saving.handfuls {
+    if HandfulChallenge.all.any(challenge => @counted.awaits(challenge, handful)) { count(handful) }
   }
 }
 
