@@ -87,9 +87,9 @@ pub fn Journal.record(edit self, attempt: Attempt) {
 
   (surface, launch) = (attempt.surface, attempt.launch)
   face = outcome(surface, launch)
-  is_repeat = @entries.any(it => it.attempt.surface == surface and it.attempt.launch == launch)
+  is_repeat = @has_dot_at(surface, launch)
   is_blind = not is_repeat
-    and not @patches(surface).any(patch => patch.covers(launch))
+    and not @has_patch_over(surface, launch)
     and not @throws.any(throw => throw.has_shown(surface, launch))
   var entry = Entry { attempt, face, patch: none, is_repeat, is_blind, streak: @streak() }
   if attempt.call == some(face) {
@@ -185,12 +185,20 @@ pub fn Journal.streak(self) -> Size { @entries.last()?.streak else 0 }
 
 pub fn Journal.handfuls(self) -> List<Handful> { @throws.filter_map(throw => throw.as_handful()) }
 
-// Whether a launch has a dot, or is in a patch.
 pub fn Journal.has_uncovered(self, surface: Surface, launch: Launch) -> Bool {
-  @entries.any(entry => {
-    entry.attempt.surface == surface
-      and (entry.attempt.launch == launch or (entry.patch is some(patch) and patch.covers(launch)))
-  })
+  @has_dot_at(surface, launch) or @has_patch_over(surface, launch)
+}
+
+fn Journal.has_dot_at(self, surface: Surface, launch: Launch) -> Bool {
+  @entries.any(entry => entry.attempt.surface == surface and entry.attempt.launch == launch)
+}
+
+fn Journal.has_patch_over(self, surface: Surface, launch: Launch) -> Bool {
+  @entries.any(
+    entry => entry.attempt.surface == surface
+      and entry.patch is some(patch)
+      and patch.covers(launch)
+  )
 }
 
 pub fn Journal.entries_on(self, surface: Surface) -> List<Entry> {
