@@ -1,7 +1,7 @@
 // Keeps a worker surveying whatever part of the player's patches is in view.
 import browser
 import worker
-import ../drawing { offscreen_pen }
+import ../drawing { brush_for }
 import ../game
 import ../launch { Surface }
 import ../saving
@@ -51,6 +51,6 @@ fn chart_of(progress: Progress) -> Chart {
   image = OffscreenCanvas(side, side)
   data = ImageData(side, side)
   data.data.update((edit bytes) => bytes.copy_from(pixels))
-  offscreen_pen(image).put_image_data(data, 0, 0)
+  brush_for(image).put_image_data(data, 0, 0)
   Chart { image, speed, spin, spacing, sample_count: progress.sample_count }
 }

@@ -1,9 +1,8 @@
 // The map of speed and spin, with its axes and its key.
 import browser
-import vectors { vec2 }
 import extra/zoomable/buttons
+import ../canvas { Blank, Canvas }
 import ../coin { Face }
-import ../drawing { fresh_pen, size_of }
 import ../game
 import ../patch { percent_charted }
 import ../saving
@@ -108,23 +107,8 @@ view SurveyFigures() {
 }
 
 view MapCanvas() {
-  var size = vec2(0.0, 0.0)
-
-  task paint {
-    restart on @size,
-      viewport.region,
-      @entries,
-      game.launch,
-      charting.chart,
-      @opened,
-      @handfuls,
-      game.hand,
-      game.tray,
-      drawing.restorations
-
-    await next_draw()
-    pen = fresh_pen(document.element("canvas#map"), @size) else return
-    sheet = Sheet { pen, region: viewport.region, pixels: @size.x }
+  fn paint(blank: Blank) {
+    sheet = Sheet { pen: blank.pen, region: viewport.region, pixels: blank.size.x }
     sheet.draw_grid()
     sheet.draw_patches(charting.patches, @opened, charting.chart)
     sheet.draw_seen(@handfuls)
@@ -134,12 +118,24 @@ view MapCanvas() {
     if game.tray is some(tray) { sheet.draw_marks(tray) }
   }
 
-  <canvas
+  <Canvas
     id="map"
     tabindex="0"
     role="application"
     aria-label="Map, aimed at {game.launch.describe()}. The arrow keys move the aim."
-    on.mount={ResizeObserver(_ => @size = size_of(element)).observe(element)}
+    subject={
+      (
+        viewport.region,
+        @entries,
+        game.launch,
+        charting.chart,
+        @opened,
+        @handfuls,
+        game.hand,
+        game.tray,
+      )
+    }
+    on.paint={paint(value)}
     on.pointerenter={mouse.move(event)}
     on.pointerleave={mouse.leave()}
     on.pointerdown={viewport.press(event)}
@@ -148,7 +144,7 @@ view MapCanvas() {
     on.pointercancel={viewport.cancel(event)}
     on.wheel={viewport.turn_wheel(event)}
     on.keydown={viewport.press_key(event)}
-  ></canvas>
+  />
 }
 
 view Axes() {

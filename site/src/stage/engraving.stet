@@ -1,15 +1,13 @@
 // The pictures on the coin's two faces, which have the colors of their stripes on the map.
 import browser
 import math { tau }
-import ../drawing { offscreen_pen }
+import ../drawing { Brush, brush_for }
 
 const picture_pixels = 512.0
 
 // The emblems are SVG paths, on a face whose radius is 100.
 const crowned_head = "M-30 40C-20 30-18 22-22 12C-36 2-38-20-28-36L22-36C25-30 26-25 24-19L35-1L26 3L28 9L24 12L27 15L23 19C26 29 16 31 6 28C5 33 8 38 14 43C0 48-18 47-30 40ZM-29-41L-37-68L-18-55L-3-75L12-55L31-68L23-41Z"
 const whale_tail = "M-15 30C-8 14-7 0-12-9C-34-10-58-24-60-52C-44-38-14-52 0-31C14-52 44-38 60-52C58-24 34-10 12-9C7 0 8 14 15 30ZM-54 36Q-40 25-27 33Q-13 41 0 33Q13 25 27 33Q40 41 54 31Q42 49 27 41Q13 33 0 41Q-13 49-27 41Q-40 33-54 36Z"
-
-type Brush = OffscreenCanvasRenderingContext2D
 
 data Metal { bright: Str, plain: Str, dark: Str }
 
@@ -23,7 +21,7 @@ pub fn tails() -> OffscreenCanvas {
 
 fn engrave(word: Str, emblem: Str, metal: Metal) -> OffscreenCanvas {
   picture = OffscreenCanvas(picture_pixels, picture_pixels)
-  brush = offscreen_pen(picture)
+  brush = brush_for(picture)
   brush.scale(picture_pixels / 200.0, picture_pixels / 200.0)
   brush.translate(100, 100)
 

@@ -1,13 +1,12 @@
 // The canvas on which the coin is tossed.
 import browser
-import vectors { vec2 }
-import ../drawing { fresh_pen, size_of }
+import ../canvas { Blank, Canvas }
 import ../game
+import ../launch { Surface }
 import ./engraving
 import ./scene { draw_bare_table, draw_scene }
 import ./solid_coin { Faces }
 import ./textures { paint_tile }
-import ../launch { Surface }
 
 // Scrolls no further than it takes. The styles leave room for both on the screen at once.
 pub fn bring_into_view() {
@@ -15,7 +14,6 @@ pub fn bring_into_view() {
 }
 
 pub view Stage() {
-  var size = vec2(0.0, 0.0)
   var faces = Faces { heads: engraving.heads(), tails: engraving.tails() }
   var tiles = Map<Surface, OffscreenCanvas>()
 
@@ -27,23 +25,20 @@ pub view Stage() {
     tile
   }
 
-  task paint {
-    restart on @size, game.surface, game.launch, game.time, @is_bare, drawing.restorations
-
-    await next_draw()
-    canvas = document.element("canvas#stage")
-    pen = fresh_pen(canvas, @size) else return
+  fn paint(blank: Blank) {
+    tile = tile_of(game.surface)
     if @is_bare {
-      return draw_bare_table(pen, @size, game.toss, tile_of(game.surface))
+      return draw_bare_table(blank.pen, blank.size, game.toss, tile)
     }
 
-    draw_scene(pen, @size, game.toss, game.time, tile_of(game.surface), @faces)
+    draw_scene(blank.pen, blank.size, game.toss, game.time, tile, @faces)
   }
 
-  <canvas
+  <Canvas
     id="stage"
     role="img"
     aria-label="{if @is_bare { "A tray" } else { "A thick coin" }}, on a table of {game.surface.name}"
-    on.mount={ResizeObserver(_ => @size = size_of(element)).observe(element)}
-  ></canvas>
+    subject={(game.surface, game.launch, game.time, @is_bare)}
+    on.paint={paint(value)}
+  />
 }

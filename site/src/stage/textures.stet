@@ -2,16 +2,14 @@
 import browser
 import math { tau }
 import random
-import ../drawing { offscreen_pen }
+import ../drawing { Brush, brush_for }
 import ../launch { Surface }
 
 pub const tile_pixels = 640.0
 
-type Brush = OffscreenCanvasRenderingContext2D
-
 pub fn paint_tile(surface: Surface) -> OffscreenCanvas {
   tile = OffscreenCanvas(tile_pixels, tile_pixels)
-  brush = offscreen_pen(tile)
+  brush = brush_for(tile)
   match surface {
     :felt => {
       cover(brush, "#1f6b4b")
