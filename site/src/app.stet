@@ -5,6 +5,7 @@ import widgets/tooltips
 import ./challenges { Challenges }
 import ./coin { Face }
 import ./controls { Controls }
+import ./flight
 import ./game
 import ./help { HelpButton }
 import ./keyboard
@@ -22,8 +23,8 @@ claim before saving.erase() { dialog.confirm returned true }
 // but the one that's set up.
 claim before saving.record(throw) {
   match throw {
-    :single(attempt) => game.phase is :tumbling(thrown, _) and attempt == thrown
-    :handful(handful) => game.phase is not :tumbling(_, _)
+    :single(attempt) => game.phase is :tumbling(thrown) and attempt == thrown
+    :handful(handful) => game.phase is not :tumbling(_)
       and game.hand == some(handful.hand)
       and (handful.surface, handful.aim, handful.call) == (game.surface, game.launch, game.call)
   }
@@ -95,8 +96,8 @@ view StageButtons() {
       class="icon ghost"
       aria-label="Slow motion"
       data-tip="Slow motion"
-      aria-pressed={game.is_slow_motion}
-      on.click={game.toggle_slow_motion()}
+      aria-pressed={flight.is_slow_motion}
+      on.click={flight.toggle_slow_motion()}
     >
       <Icon name={icons.snail}/>
     </button>

@@ -66,7 +66,7 @@ view TossButton() {
     match game.phase {
       :ready if game.hand is none => "Toss"
       :ready | :scattered(_) => "Toss a handful"
-      :tumbling(_, _) => "Skip to the end"
+      :tumbling(_) => "Skip to the end"
       :landed(_) => "Toss it again"
     }
   </button>

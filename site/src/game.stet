@@ -1,5 +1,4 @@
 // The state of play: what the player has chosen, and how far the toss has got.
-import browser
 import widgets/toasts
 import ./coin { Face }
 import ./counting
@@ -7,16 +6,11 @@ import ./handful { Hand, Handful, Tray }
 import ./journal { Attempt }
 import ./knocks
 import ./launch { Dial, Launch, Setting, Surface, nearest_setting, read_setting }
-import ./replay
 import ./saving
-import ./toss { Toss }
 import ./verdict { Verdict }
 
-// A hidden tab gets no frames, so a longer gap than this counts as this long.
-const longest_frame_ms = 100.0
-
 // A coin in the air keeps its own settings and call, so no later choice can change what's recorded.
-pub type Phase = ready | tumbling(thrown: Attempt, seconds: F64) | landed(Verdict) | scattered(Tray)
+pub type Phase = ready | tumbling(Attempt) | landed(Verdict) | scattered(Tray)
 
 // Text in a setting's field that hasn't been entered yet.
 pub data Typed { dial: Dial, text: Text }
@@ -32,16 +26,14 @@ pub var launch = Launch { speed: 2400, spin: 2000 }
 pub var typed: Typed? = none
 pub var call: Face? = Face.heads
 pub var hand: Hand? = none
-pub var is_slow_motion = true
 pub var phase = Phase.ready
 var warning: Text? = none
 
-pub live toss = Toss(@surface, @launch)
-pub live is_tumbling = @phase is :tumbling(_, _)
+pub live is_tumbling = @phase is :tumbling(_)
 pub live tray: Tray? = if @phase is :scattered(landed) { landed } else { none }
 
 // The stage plays the toss that will be recorded.
-tested claim if @phase is :tumbling(thrown, _) {
+tested claim if @phase is :tumbling(thrown) {
   thrown.surface == @surface and thrown.launch == @launch and thrown.call == @call and @hand is none
 }
 
@@ -49,13 +41,6 @@ tested claim if @phase is :tumbling(thrown, _) {
 tested claim if @phase is :scattered(landed) {
   @hand is some(chosen)
     and landed.handful == Handful { surface: @surface, aim: @launch, hand: chosen, call: @call }
-}
-
-// The moment of the toss that the stage shows.
-pub live time = match @phase {
-  :ready | :scattered(_) => 0.0
-  :tumbling(_, seconds) => seconds
-  :landed(_) => replay.end_time(@toss)
 }
 
 pub fn choose_surface(chosen: Surface) {
@@ -67,8 +52,8 @@ pub fn choose_surface(chosen: Surface) {
 // This replaces whatever was typed, even if the aim is already there.
 pub fn aim(chosen: Launch) {
   claim @launch == chosen and @typed is none
-  claim if old @phase is not :tumbling(_, _) {
-    @phase is not :tumbling(_, _) and (@surface, @call, @hand) == old (@surface, @call, @hand)
+  claim if old @phase is not :tumbling(_) {
+    @phase is not :tumbling(_) and (@surface, @call, @hand) == old (@surface, @call, @hand)
   }
 
   if chosen != @launch { pick_up_coin() }
@@ -136,8 +121,6 @@ pub fn aim_exactly(chosen: Launch) {
   choose_hand(none)
 }
 
-pub fn toggle_slow_motion() { @is_slow_motion = not @is_slow_motion }
-
 // A toss that's under way lands first, as it was thrown and called, so a call can't be taken back.
 pub fn pick_up_coin() {
   skip()
@@ -145,19 +128,19 @@ pub fn pick_up_coin() {
 }
 
 pub fn skip() {
-  claim @phase is not :tumbling(_, _)
+  claim @phase is not :tumbling(_)
 
   if @is_tumbling { land() }
 }
 
 pub fn throw_or_skip() {
   spec aimed = with_typed(old @launch, old @typed)
-  claim if old @phase is not :tumbling(_, _) and old @hand is none {
-    @phase is :tumbling(thrown, _)
+  claim if old @phase is not :tumbling(_) and old @hand is none {
+    @phase is :tumbling(thrown)
       and thrown == Attempt { surface: old @surface, launch: aimed, call: old @call }
   }
 
-  claim if old @phase is not :tumbling(_, _) and old @hand is some(held) {
+  claim if old @phase is not :tumbling(_) and old @hand is some(held) {
     @phase is :scattered(landed)
       and landed.handful
         == Handful { surface: old @surface, aim: aimed, hand: held, call: old @call }
@@ -168,7 +151,7 @@ pub fn throw_or_skip() {
   if @hand is some(hand) { return scatter(hand) }
   chosen = Attempt { surface: @surface, launch: @launch, call: @call }
   knocks.get_ready()
-  @phase = :tumbling(chosen, 0.0)
+  @phase = :tumbling(chosen)
 }
 
 fn scatter(hand: Hand) {
@@ -191,34 +174,9 @@ task clear_erased_tray {
   }
 }
 
-task tumble {
-  run while @is_tumbling
-
-  var last_frame = await Window.next_frame()
-  while @time < replay.end_time(@toss) {
-    now = await Window.next_frame()
-    rate = if @is_slow_motion { replay.slow_motion_rate(@toss, @time) } else { 1.0 }
-    later = @time + min(now - last_frame, longest_frame_ms) / 1000.0 * rate
-    if replay.hardest_bounce(@toss, @time, later) is some(hardness) {
-      knocks.play(@surface, hardness)
-    }
-
-    if @phase is :tumbling(thrown, _) { @phase = :tumbling(thrown, later) }
-    last_frame = now
-  }
-
-  land()
-}
-
-// A hidden tab may be closed or killed before its next frame, and the toss would be lost with it.
-task land_on_leaving {
-  document.on_visibilitychange(_ => if document.hidden and @is_tumbling { land() })
-  window.on_pagehide(_ => if @is_tumbling { land() })
-}
-
 // A toss counts from the moment that the coin is shown at rest.
-fn land() {
-  :tumbling(thrown, _) = @phase else panic("only a coin that's in the air can land")
+pub fn land() {
+  :tumbling(thrown) = @phase else panic("only a coin that's in the air can land")
   saving.record(:single(thrown))
   @phase = :landed(verdict.of_latest(saving.journal))
 }

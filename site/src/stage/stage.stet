@@ -1,6 +1,7 @@
 // The canvas on which the coin is tossed.
 import browser
 import ../canvas { Blank, Canvas }
+import ../flight
 import ../game
 import ../launch { Surface }
 import ./engraving
@@ -28,17 +29,17 @@ pub view Stage() {
   fn paint(blank: Blank) {
     tile = tile_of(game.surface)
     if @is_bare {
-      return draw_bare_table(blank.pen, blank.size, game.toss, tile)
+      return draw_bare_table(blank.pen, blank.size, flight.toss, tile)
     }
 
-    draw_scene(blank.pen, blank.size, game.toss, game.time, tile, @faces)
+    draw_scene(blank.pen, blank.size, flight.toss, flight.time, tile, @faces)
   }
 
   <Canvas
     id="stage"
     role="img"
     aria-label="{if @is_bare { "A tray" } else { "A thick coin" }}, on a table of {game.surface.name}"
-    subject={(game.surface, game.launch, game.time, @is_bare)}
+    subject={(game.surface, game.launch, flight.time, @is_bare)}
     on.paint={paint(value)}
   />
 }
