@@ -2,6 +2,7 @@ import icons { Icon }
 import widgets/dialog
 import widgets/toasts
 import widgets/tooltips
+import ./aiming
 import ./challenges { Challenges }
 import ./coin { Face }
 import ./controls { Controls }
@@ -33,8 +34,12 @@ claim before saving.record(throw) {
 // Nothing gets around those two rules.
 claim never uses Storage.set except [saving.record, saving.erase, knocks.toggle]
 
+// No control aims or throws without dealing with what's been typed.
+claim never uses game.choose_launch except [aiming.aim]
+claim never uses game.throw except [aiming.throw_or_skip]
+
 // Whichever control throws, the toss is first brought into view.
-claim before game.throw_or_skip() { stage.bring_into_view called }
+claim before aiming.throw_or_skip() { stage.bring_into_view called }
 
 action start_over() {
   skip if running

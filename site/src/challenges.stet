@@ -1,5 +1,6 @@
 // Lists the challenges: those that take single tosses, and then those that take a handful.
 import icons { Icon }
+import ./aiming
 import ./counting
 import ./game
 import ./handful_challenges { HandfulChallenge, edges_wanted }
@@ -70,7 +71,7 @@ view Medal(surface: Surface) {
       data-tip="Set it up again: {launch.describe()}"
       on.click={
         game.choose_surface(surface)
-        game.aim_exactly(launch)
+        aiming.aim_exactly(launch)
       }
     >
       {surface.title}

@@ -1,13 +1,13 @@
 // The controls that set up a toss and throw it.
 import browser
 import icons { Icon }
+import ./aiming { SettingField }
 import ./coin { Face }
 import ./game
 import ./handful { Hand }
 import ./launch { Dial, Surface, highest_setting, lowest_setting }
 import ./map/readout
 import ./stage/stage
-import ./typing { SettingField }
 
 pub view Controls() {
   <div class="controls">
@@ -48,7 +48,7 @@ view TossButton() {
     }
 
     stage.bring_into_view()
-    if is_skip { game.skip() } else { game.throw_or_skip() }
+    if is_skip { game.skip() } else { aiming.throw_or_skip() }
   }
 
   <button
@@ -84,18 +84,20 @@ view SettingRow(dial: Dial) {
       min={lowest_setting}
       max={highest_setting}
       value={game.launch.setting(dial)}
-      on.pointerdown={if event.button == 0 { game.choose_setting(dial, game.launch.setting(dial)) }}
-      on.input={game.choose_setting(dial, value)}
+      on.pointerdown={
+        if event.button == 0 { aiming.choose_setting(dial, game.launch.setting(dial)) }
+      }
+      on.input={aiming.choose_setting(dial, value)}
       on.keyup={if event.key.starts_with("Arrow") { readout.speak_aim() }}
     />
-    <button class="icon ghost" aria-label="{dial.title} down" on.click={game.nudge(dial, -1.0)}>
+    <button class="icon ghost" aria-label="{dial.title} down" on.click={aiming.nudge(dial, -1.0)}>
       <Icon name={icons.minus}/>
     </button>
     <span class="input">
       <SettingField dial={dial}/>
       <span class="muted">{dial.unit}</span>
     </span>
-    <button class="icon ghost" aria-label="{dial.title} up" on.click={game.nudge(dial, 1.0)}>
+    <button class="icon ghost" aria-label="{dial.title} up" on.click={aiming.nudge(dial, 1.0)}>
       <Icon name={icons.plus}/>
     </button>
   </div>

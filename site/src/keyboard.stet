@@ -1,5 +1,6 @@
 // The page's keyboard shortcuts.
 import widgets/shortcuts { Command }
+import ./aiming
 import ./coin { Face }
 import ./game
 import ./map/viewport
@@ -24,7 +25,7 @@ pub fn press(event: KeyEvent) {
   match order {
     :toss => if not event.repeat {
       stage.bring_into_view()
-      game.throw_or_skip()
+      aiming.throw_or_skip()
     }
     :call(face) => game.make_call(face)
     :zoom(factor) => viewport.zoom_on_aim(factor)

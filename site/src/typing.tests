@@ -1,4 +1,4 @@
-// What becomes of a setting that's typed.
+// What becomes of a setting that's typed. The rule is in aiming.stet.
 import test_tabs { BrowserTab, css, wait }
 import ./helpers {
   Presser, aim_at, click_in_place, map_point, met_challenges, open_game, open_on_phone, point_to,

@@ -1,6 +1,7 @@
 // The map of speed and spin, with its axes and its key.
 import browser
 import extra/zoomable/buttons
+import ../aiming
 import ../canvas { Blank, Canvas }
 import ../coin { Face }
 import ../game
@@ -57,7 +58,7 @@ pub view MapPanel() {
           can_zoom_in={viewport.view_zoom.scale < viewport.deepest_zoom}
           can_zoom_out={viewport.view_zoom.scale > 1.0}
           on.zoom={
-            game.enter_typed()
+            aiming.prepare_for_zoom_button()
             viewport.zoom_on_aim(value)
           }
         />

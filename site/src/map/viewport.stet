@@ -1,6 +1,7 @@
 // Which part of the map is in view, and the gestures that move it or aim in it.
 import extra/gestures { Motion }
 import extra/zoomable/zoom { Extent, Zoom }
+import ../aiming
 import ../game
 import ../launch { Dial, Launch }
 import ../saving
@@ -49,10 +50,9 @@ pub fn move(event: PointerEvent) {
 pub fn lift(event: PointerEvent) {
   if @pointers.count() == 0 { return }
   if @pointers.lift(event) {
-    game.aim(pick(Spot.of(event), @region, @dot_launches))
+    aiming.aim(pick(Spot.of(event), @region, @dot_launches))
   } else if not event.touch {
-    // A drag has left the field. Entered any later, its setting would take the mouse's readout.
-    game.enter_typed()
+    aiming.finish_map_drag()
   }
 
   mouse.point(event)
@@ -92,7 +92,7 @@ pub fn press_key(event: KeyEvent) {
 }
 
 fn nudge_aim(dial: Dial, way: F64) {
-  game.nudge(dial, way * max(@region.side * key_step, 1.0).round())
+  aiming.nudge(dial, way * max(@region.side * key_step, 1.0).round())
   readout.speak_aim()
 }
 

@@ -1,6 +1,6 @@
 // A handful's coins, laid out as on the map. Each is a button that aims at its settings.
 import widgets/list_keys
-import ../game
+import ../aiming
 import ../handful { Tray, full_count, grid_side }
 
 // The coin that was aimed at, which is never out of range.
@@ -32,7 +32,7 @@ pub view TrayOfCoins(tray: Tray) {
             aria-label="{coin.face.title} at {coin.launch.describe()}"
             tabindex={if index == @current { 0 } else { -1 }}
             on.focus={@current = index}
-            on.click={game.aim_exactly(coin.launch)}
+            on.click={aiming.aim_exactly(coin.launch)}
           >
             <span>
               if coin.face != :edge { {coin.face.title[..1]} }
