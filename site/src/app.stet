@@ -48,7 +48,9 @@ action start_over() {
   if await dialog.confirm("Start over?", detail: detail, accept: "Erase", is_destructive: true) {
     game.pick_up_coin()
     saving.erase()
-    viewport.zoom_on_aim(0.0)
+
+    // With nothing left to see, a close view would be only darkness.
+    viewport.show_whole_map()
   }
 }
 

@@ -8,6 +8,7 @@ import ../game
 import ../patch { percent_charted }
 import ../saving
 import ./charting
+import ./input
 import ./layers { Sheet }
 import ./mouse
 import ./readout { Readout }
@@ -55,8 +56,8 @@ pub view MapPanel() {
       </ul>
       <div class="magnifier">
         <buttons.Buttons
-          can_zoom_in={viewport.view_zoom.scale < viewport.deepest_zoom}
-          can_zoom_out={viewport.view_zoom.scale > 1.0}
+          can_zoom_in={viewport.can_zoom_in}
+          can_zoom_out={viewport.can_zoom_out}
           on.zoom={
             aiming.prepare_for_zoom_button()
             viewport.zoom_on_aim(value)
@@ -137,14 +138,14 @@ view MapCanvas() {
       )
     }
     on.paint={paint(value)}
-    on.pointerenter={mouse.move(event)}
-    on.pointerleave={mouse.leave()}
-    on.pointerdown={viewport.press(event)}
-    on.pointermove={viewport.move(event)}
-    on.pointerup={viewport.lift(event)}
-    on.pointercancel={viewport.cancel(event)}
-    on.wheel={viewport.turn_wheel(event)}
-    on.keydown={viewport.press_key(event)}
+    on.pointerenter={input.enter(event)}
+    on.pointerleave={input.leave()}
+    on.pointerdown={input.press(event)}
+    on.pointermove={input.move(event)}
+    on.pointerup={input.lift(event)}
+    on.pointercancel={input.cancel(event)}
+    on.wheel={input.turn_wheel(event)}
+    on.keydown={input.press_key(event)}
   />
 }
 

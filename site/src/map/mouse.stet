@@ -1,40 +1,28 @@
-// Where a mouse is pointing on the map.
+// Where a mouse is on the map, for the readout.
 import page
 import vectors { Vec2, vec2 }
 import ../game
 import ../launch { Launch }
-
-// A press may slip a little way off the map and still be a click, so the map's rim counts as on it.
-const rim_pixels = 6.0
-
-// A place in pixels from the top left of a map that's `width` wide.
-pub data Spot { at: Vec2<F64>, width: F64 }
-
-pub fn Spot.of(event: PointerEvent) -> Spot {
-  Spot { at: vec2(event.x, event.y), width: event.width }
-}
-
-fn Spot.is_on_map(self) -> Bool {
-  (@at - @width / 2.0).max_abs_component() <= @width / 2.0 + rim_pixels
-}
+import ./spot { Spot, launch_at }
 
 // The aim is the one that the mouse last found, or set by a click.
 data Hover { in_window: Vec2<F64>, spot: Spot, aim: Launch, is_set_aside: Bool = false }
 
 var hover: Hover? = none
 
-pub live spot: Spot? = if @hover is some(it) and not it.is_set_aside and it.spot.is_on_map() {
-  it.spot
+// What a click would aim at, while a mouse is over the map.
+pub live target: Launch? = if @hover is some(it) and not it.is_set_aside and it.spot.is_on_map() {
+  launch_at(it.spot)
 } else {
   none
 }
 
 // A browser may report a move of no distance, which mustn't take the point back from the aim.
-pub fn move(event: PointerEvent) {
-  if @hover?.in_window != some(vec2(event.client_x, event.client_y)) { point(event) }
+pub fn track_if_moved(event: PointerEvent) {
+  if @hover?.in_window != some(vec2(event.client_x, event.client_y)) { track(event) }
 }
 
-pub fn point(event: PointerEvent) {
+pub fn track(event: PointerEvent) {
   if event.touch or event.pen { return set_aside() }
   @hover = Hover {
     in_window: vec2(event.client_x, event.client_y),
@@ -43,7 +31,7 @@ pub fn point(event: PointerEvent) {
   }
 }
 
-pub fn leave() { @hover = none }
+pub fn forget() { @hover = none }
 
 // The mouse counts as off the map until it next moves or clicks.
 pub fn set_aside() {

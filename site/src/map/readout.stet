@@ -3,11 +3,10 @@ import ../game
 import ../saving
 import ./mouse
 import ./point { Point }
-import ./viewport
 
 live at_aim = Point.on(game.surface, game.launch, saving.journal, game.tray)
 
-live shown = if viewport.under_mouse is some(launch) {
+live shown = if mouse.target is some(launch) {
   Point.on(game.surface, launch, saving.journal, game.tray)
 } else {
   @at_aim
