@@ -1,5 +1,15 @@
 @import "stet/look";
 
+/* A part that changes with the screen says so in its own section, by one of these conditions. A
+   phone of 375 by 667 meets them all, and one of 390 by 800 meets all but the fourth.
+
+   1. A narrow screen is under 56rem wide. The map goes under the toss.
+   2. A small screen is narrow, or under 36rem high. The verdict is smaller.
+   3. A narrow stage is under 30rem wide, on any screen. A tray goes under its verdict.
+   4. A low screen may not hold the stage and all the controls. The toss button goes first.
+   5. A touch screen has a coarse pointer. The controls are packed closer. */
+
+/* This is mint. The build works the palette out, so it can't be given a variable. */
 @palette { color: #7ef0c8; gray: cool }
 
 /* src/colors.stet has the same colors for the canvases. */
@@ -27,6 +37,14 @@ main > header { grid-column: 1 / -1; display: flex; align-items: center; gap: 0.
 hgroup { flex: 1; display: flex; flex-flow: row wrap; align-items: baseline; gap: 0 1rem }
 h1 { font-size: 1.85rem; color: var(--chalk) }
 
+@media (width < 56rem) {
+  main { grid-template-columns: minmax(0, 1fr); max-width: 40rem; padding-inline: 0.9rem }
+  main > header { align-items: start }
+  h1 { font-size: 1.45rem }
+}
+
+/* Parts that several sections use */
+
 .caption {
   font-size: 0.72rem;
   font-weight: 600;
@@ -40,56 +58,100 @@ h1 { font-size: 1.85rem; color: var(--chalk) }
 .face-edge { --face: var(--edge) }
 .swatch { flex: none; display: inline-block; width: 0.7rem; height: 0.7rem; border-radius: 50%; background: var(--face) }
 
+/* A tray's counts and the map's key each give a swatch and a number for every face. */
+.counts, .key { display: flex; gap: 0 0.9rem; margin: 0; padding: 0; list-style: none }
+:is(.counts, .key) li { display: flex; align-items: center; gap: 0.35rem; margin: 0 }
+
 /* The stage */
 
 .tossing { display: flex; flex-direction: column; gap: 0.75rem; container-type: inline-size }
 .stage {
-  /* The screen always has room for the stage with the toss button under it. */
-  --room: max(100svh - 4.5rem, 12rem);
   position: relative;
   flex: 1;
-  min-height: min(18rem, var(--room));
-  max-height: var(--room);
   overflow: hidden;
   border: 1px solid var(--border);
   border-radius: 12px;
   background: var(--night);
+
+  /* The screen always has room for the stage with the toss button under it. */
+  --room: max(100svh - 4.5rem, 12rem);
+  max-height: var(--room);
+  min-height: min(var(--wanted), var(--room));
+
+  /* The last of these that applies is the one that counts. A narrow stage always has room for a
+     verdict with a tray under it, so no control moves when they come or go. */
+  --wanted: 18rem;
+  @media (width < 56rem) { --wanted: min(66vw, 22rem) }
+  @container (width < 30rem) { --wanted: min(112cqw, 22rem) }
 }
 .stage, .toss { scroll-margin-block: 0.25rem }
 .stage canvas { position: absolute; inset: 0; width: 100%; height: 100% }
-.stage-buttons { position: absolute; inset: auto 0.5rem 0.5rem auto; display: flex; gap: 0.25rem }
+.stage-buttons { display: flex; gap: 0.25rem }
 .stage-buttons [aria-pressed="true"] { color: var(--mint) }
 
 .verdict {
-  position: absolute;
-  inset: 0.6rem 1rem auto;
   text-align: center;
   color: var(--chalk);
   text-shadow: 0 1px 8px var(--night);
+  @media (width < 56rem) or (height < 36rem) { font-size: 0.8rem; line-height: 1.25 }
 }
 .verdict strong {
   display: block;
-  font: 700 2.4rem/1.15 var(--font-heading);
+  font: 700 var(--title-size)/1.15 var(--font-heading);
   color: color-mix(in oklab, var(--face, var(--chalk)), white 48%);
 }
 .verdict .face-edge { text-shadow: 0 0 1.2rem white }
-.counts { display: flex; justify-content: center; gap: 0 0.9rem; margin: 0; padding: 0; list-style: none }
-.counts li { display: flex; align-items: center; gap: 0.35rem; margin: 0 }
 
 .save-notice { position: absolute; z-index: 2; inset: 0.5rem 0.5rem auto; margin: 0 }
 
-/* A handful's tray shares the stage with its verdict and the buttons. */
+/* With one coin, the verdict and the buttons lie over the picture. On a small screen, a smaller
+   verdict stays clear of the coin. */
+.stage:not(.scattered) {
+  .stage-buttons { position: absolute; inset: auto 0.5rem 0.5rem auto }
+  .verdict {
+    position: absolute;
+    inset: 0.6rem 1rem auto;
+    --title-size: 2.4rem;
+    @media (width < 56rem) or (height < 36rem) { top: 0.3rem; --title-size: 1.6rem }
+  }
+}
+
+/* With a handful, they share the stage with its tray. */
 .scattered {
   display: grid;
-  grid-template: "tray verdict" minmax(0, 1fr) "tray buttons" auto / minmax(0, 1fr) 11.5rem;
-  gap: 0.3rem 0.5rem;
   padding: 0.5rem;
+  .stage-buttons { grid-area: buttons; position: relative; justify-self: end }
+  .verdict { grid-area: verdict; position: relative; align-self: center }
+  .counts { justify-content: center; width: fit-content }
+
+  /* On a wide stage, the verdict is beside the tray. */
+  @container (width >= 30rem) {
+    grid-template: "tray verdict" minmax(0, 1fr) "tray buttons" auto / minmax(0, 1fr) 11.5rem;
+    gap: 0.3rem 0.5rem;
+    .verdict { --title-size: 1.9rem }
+    .verdict p { margin-block: 0.5rem }
+    .counts { flex-direction: column; margin: 0.4rem auto 0 }
+  }
+
+  /* On a narrow one, it's above the tray. */
+  @container (width < 30rem) {
+    grid-template: "verdict verdict" auto "tray buttons" minmax(0, 1fr) / minmax(0, 1fr) auto;
+    gap: 0.3rem;
+    .stage-buttons { flex-direction: column; align-self: end }
+    .verdict {
+      display: flex;
+      flex-wrap: wrap;
+      align-items: center;
+      justify-content: center;
+      gap: 0.1rem 0.7rem;
+      font-size: 0.8rem;
+      line-height: 1.25;
+      --title-size: 1.1rem;
+    }
+    .verdict p { margin: 0 }
+    .counts { gap: 0.6rem }
+  }
 }
-.scattered .verdict { grid-area: verdict; position: relative; inset: auto; align-self: center }
-.scattered .verdict strong { font-size: 1.9rem }
-.scattered .verdict p { margin-block: 0.5rem }
-.scattered .counts { flex-direction: column; width: fit-content; margin: 0.4rem auto 0 }
-.scattered .stage-buttons { grid-area: buttons; position: relative; inset: auto; justify-self: end }
 
 .tray-space { grid-area: tray; position: relative; container-type: size; display: grid; place-content: center }
 .tray {
@@ -98,9 +160,9 @@ h1 { font-size: 1.85rem; color: var(--chalk) }
   width: 100cqmin;
   height: 100cqmin;
   padding: 1.2cqmin;
-  border: 1px solid rgb(236 230 218 / 0.25);
+  border: 1px solid rgb(from var(--chalk) r g b / 0.25);
   border-radius: 10px;
-  background: rgb(14 17 22 / 0.72);
+  background: rgb(from var(--night) r g b / 0.72);
 }
 .tray button { display: grid; place-items: center; min-width: 0; min-height: 0; border-radius: 15% }
 .tray button:hover, .tray button:focus-visible { outline: 2px solid var(--mint); outline-offset: -1px }
@@ -157,6 +219,22 @@ h1 { font-size: 1.85rem; color: var(--chalk) }
 /* Its width doesn't follow its label, so nothing moves during a press. */
 .toss { flex: 3 1 14rem; height: 2.9rem; margin-top: 0.25rem; font-size: 1.05rem; font-weight: 700 }
 
+/* On a low screen, the toss button goes first. `order` moves it only among its siblings, so
+   `display: contents` dissolves its row, and it becomes an item of the controls' own grid. */
+@media (height < 36rem) or ((height < 48rem) and (width < 64rem)) {
+  .choices:has(.toss) { display: contents }
+  .toss { order: -1; margin-top: 0 }
+}
+
+/* On a touch screen, the look makes text and buttons larger. They still have to fit 320 px. */
+@media (pointer: coarse) {
+  .dial .input > * { margin-inline: 0; padding-inline: 0.25rem }
+  @container (width < 21rem) {
+    .dial button { width: 2.25rem; min-width: 0 }
+    .choices .segmented button { padding-inline: 0.3rem }
+  }
+}
+
 /* The map */
 
 .mapping { display: grid; gap: 0.4rem; align-content: start }
@@ -170,8 +248,7 @@ h1 { font-size: 1.85rem; color: var(--chalk) }
 }
 .mapping h2 { margin: 0; font-size: 1.2rem; color: var(--chalk) }
 .magnifier > * { position: static }
-.key { display: flex; gap: 0.9rem; margin: 0; padding: 0; list-style: none }
-.key li { display: flex; align-items: center; gap: 0.35rem; margin: 0 }
+.key { @media (width < 56rem) { order: 1; flex-basis: 100% } }
 
 /* It starts at the map's left side, and is as high whatever it says. */
 .readout {
@@ -206,6 +283,7 @@ h1 { font-size: 1.85rem; color: var(--chalk) }
   text-wrap: balance;
   color: var(--muted-foreground);
   pointer-events: none;
+  @media (width < 56rem) { top: 8% }
 }
 .unexplored strong { display: block; font: italic 1.5rem/1.5 var(--font-heading); color: var(--chalk) }
 
@@ -225,14 +303,20 @@ h1 { font-size: 1.85rem; color: var(--chalk) }
 .challenges li > div { flex: 1 }
 .challenges small { display: block; line-height: 1.25; color: var(--muted-foreground) }
 .challenges .badge { margin-inline-start: 0.4rem }
-.challenges .final { flex-basis: 22rem; border-color: rgb(236 230 218 / 0.4) }
-.challenges .met { background: rgb(126 240 200 / 0.06) }
-.handful-challenges { margin-top: -0.4rem }
-.handful-challenges li { flex-basis: 17rem; padding-block: 0.25rem }
-.handful-challenges li > div { display: flex; flex-wrap: wrap; align-items: center; gap: 0 0.5rem; min-height: 1.5rem }
-.handful-challenges .badge { margin: 0 }
+.challenges .final { flex-basis: 22rem; border-color: rgb(from var(--chalk) r g b / 0.4) }
+.challenges .met { background: rgb(from var(--mint) r g b / 0.06) }
 .mark { display: flex; color: var(--muted-foreground) }
 .met .mark { color: var(--mint) }
+
+/* Each of these is one slim line, except on a narrow screen, where the hint has a line of its own. */
+.handful-challenges {
+  margin-top: -0.4rem;
+  li { flex-basis: 17rem }
+  li > div { display: flex; flex-wrap: wrap; align-items: center; gap: 0 0.5rem; min-height: 1.5rem }
+  .badge { margin: 0 }
+  @media (width >= 56rem) { li { padding-block: 0.25rem } }
+  @media (width < 56rem) { small { flex-basis: 100% } }
+}
 
 .medal {
   display: grid;
@@ -258,54 +342,3 @@ dialog.help { width: 40rem }
 .help header { display: flex; align-items: center; justify-content: space-between }
 .help p { color: var(--muted-foreground) }
 .help strong { color: var(--chalk) }
-
-/* On a narrow screen, the map goes under the toss. */
-
-@media (width < 56rem) {
-  main { grid-template-columns: minmax(0, 1fr); max-width: 40rem; padding-inline: 0.9rem }
-  main > header { align-items: start }
-  h1 { font-size: 1.45rem }
-  .stage { min-height: min(66vw, 22rem, var(--room)) }
-  .handful-challenges li { padding-block: 0.5rem }
-  .handful-challenges small { flex-basis: 100% }
-  .unexplored { top: 8% }
-  .key { order: 1; flex-basis: 100% }
-}
-
-/* On a small stage, a smaller verdict stays clear of the coin. */
-
-@media (width < 56rem) or (height < 36rem) {
-  .verdict { top: 0.3rem; font-size: 0.8rem; line-height: 1.25 }
-  .verdict strong { font-size: 1.6rem }
-}
-
-/* On a narrow stage, the verdict goes above the tray. There's always room for both, so no control
-   moves when they come or go. */
-
-@container (width < 30rem) {
-  .stage { min-height: min(112cqw, 22rem, var(--room)) }
-  .scattered { grid-template: "verdict verdict" auto "tray buttons" minmax(0, 1fr) / minmax(0, 1fr) auto; gap: 0.3rem }
-  .scattered .verdict { display: flex; flex-wrap: wrap; align-items: center; justify-content: center; gap: 0.1rem 0.7rem }
-  .scattered .verdict { font-size: 0.8rem; line-height: 1.25 }
-  .scattered .verdict strong { font-size: 1.1rem }
-  .scattered .verdict p { margin: 0 }
-  .scattered .counts { flex-direction: row; gap: 0.6rem; margin: 0 }
-  .scattered .stage-buttons { flex-direction: column; align-self: end }
-}
-
-/* Where the screen may be too low for the stage and all the controls, the toss button goes first. */
-
-@media (height < 36rem) or ((height < 48rem) and (width < 64rem)) {
-  .choices:has(.toss) { display: contents }
-  .toss { order: -1; margin-top: 0 }
-}
-
-/* On a touch screen, the look makes text and buttons larger. They still have to fit 320 px. */
-
-@media (pointer: coarse) {
-  .dial .input > * { margin-inline: 0; padding-inline: 0.25rem }
-  @container (width < 21rem) {
-    .dial button { width: 2.25rem; min-width: 0 }
-    .choices .segmented button { padding-inline: 0.3rem }
-  }
-}
