@@ -1,5 +1,9 @@
 import test_tabs { BrowserTab, becomes_true, css, wait }
-import ./helpers { aim_at, choose_surface, met_challenges, open_game, save_of, shown_handful, shown_settings, shown_verdict, speed_field, spin_slider, start_over, store_save, toss_at, toss_handful, toss_quickly, won_medals }
+import ./helpers {
+  aim_at, choose_surface, met_challenges, open_game, save_of, shown_handful, shown_settings,
+  shown_verdict, speed_field, spin_slider, start_over, store_save, toss_at, toss_handful,
+  toss_quickly, won_medals,
+}
 
 with test_tabs
 

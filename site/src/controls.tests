@@ -1,5 +1,8 @@
 import test_tabs { becomes_true, css, wait }
-import ./helpers { Presser, begin_press, end_press, open_game, press, saved_throws, shown_button, shown_settings, shown_tally, shown_verdict, slide_press, toss_button }
+import ./helpers {
+  Presser, begin_press, end_press, open_game, press, saved_throws, shown_button, shown_settings,
+  shown_tally, shown_verdict, slide_press, toss_button,
+}
 
 with test_tabs
 

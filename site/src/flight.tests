@@ -1,5 +1,8 @@
 import test_tabs { BrowserTab, wait }
-import ./helpers { open_game, saved_throws, shown_button, shown_streak, shown_tally, shown_verdict, speed_field, speed_slider, toss_at }
+import ./helpers {
+  open_game, saved_throws, shown_button, shown_streak, shown_tally, shown_verdict, speed_field,
+  speed_slider, toss_at,
+}
 import ./launch { Launch }
 
 with test_tabs

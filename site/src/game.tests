@@ -1,5 +1,9 @@
 import test_tabs { BrowserTab, css, wait }
-import ./helpers { aim_at, click_in_place, open_game, point_to, saved_throws, shown_button, shown_hand, shown_handful, shown_streak, shown_tally, shown_verdict, speed_slider, spin_field, toss_at, toss_handful, toss_quickly }
+import ./helpers {
+  aim_at, click_in_place, open_game, point_to, saved_throws, shown_button, shown_hand,
+  shown_handful, shown_streak, shown_tally, shown_verdict, speed_slider, spin_field, toss_at,
+  toss_handful, toss_quickly,
+}
 
 with test_tabs
 

@@ -1,7 +1,11 @@
 // On each size of screen, the page fits, a toss can be seen, and nothing overlaps or jumps.
 import random
 import test_tabs { BoundingBox, BrowserTab, becomes_true, css, wait }
-import ./helpers { aim_at, are_apart, map_point, open_game, open_on_phone, open_save, open_with_a_patch, save_of, shown_handful, shown_notice, shown_readout, shown_settings, shown_verdict, speed_slider, spin_slider, toss_at, toss_button, toss_handful, toss_quickly }
+import ./helpers {
+  aim_at, are_apart, map_point, open_game, open_on_phone, open_save, open_with_a_patch, save_of,
+  shown_handful, shown_notice, shown_readout, shown_settings, shown_verdict, speed_slider,
+  spin_slider, toss_at, toss_button, toss_handful, toss_quickly,
+}
 
 with test_tabs
 

@@ -1,7 +1,12 @@
 import json
 import random
 import test_tabs { BrowserTab, css, wait }
-import ./helpers { choose_surface, map_shows, met_challenges, open_game, open_save, reload_with_save, save_of, saved_text, saved_throws, shown_handful, shown_notice, shown_settings, shown_streak, shown_tally, shown_verdict, speed_field, speed_ticks, start_over, store_save, toss_at, toss_handful, toss_quickly, won_medals }
+import ./helpers {
+  choose_surface, map_shows, met_challenges, open_game, open_save, reload_with_save, save_of,
+  saved_text, saved_throws, shown_handful, shown_notice, shown_settings, shown_streak, shown_tally,
+  shown_verdict, speed_field, speed_ticks, start_over, store_save, toss_at, toss_handful,
+  toss_quickly, won_medals,
+}
 import ./journal { Attempt }
 import ./launch { Launch, Surface }
 

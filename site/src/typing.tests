@@ -1,6 +1,11 @@
 // What becomes of a setting that's typed. The rule is in aiming.stet.
 import test_tabs { BrowserTab, css, wait }
-import ./helpers { Presser, aim_at, click_in_place, map_point, met_challenges, open_game, open_on_phone, point_to, press, press_along, read_settings, saved_throws, shown_button, shown_handful, shown_readout, shown_settings, shown_streak, shown_tally, shown_verdict, speed_field, speed_slider, speed_ticks, spin_field, spin_slider, tap_at, toss_button, toss_quickly }
+import ./helpers {
+  Presser, aim_at, click_in_place, map_point, met_challenges, open_game, open_on_phone, point_to,
+  press, press_along, read_settings, saved_throws, shown_button, shown_handful, shown_readout,
+  shown_settings, shown_streak, shown_tally, shown_verdict, speed_field, speed_slider, speed_ticks,
+  spin_field, spin_slider, tap_at, toss_button, toss_quickly,
+}
 import ./launch { speed_text }
 
 with test_tabs

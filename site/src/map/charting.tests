@@ -1,5 +1,8 @@
 import test_tabs { css, wait }
-import ../helpers { click_in_place, map_pixel, map_point, map_shows, open_game, shown_settings, speed_slider, toss_at, toss_quickly, zoom_right_in }
+import ../helpers {
+  click_in_place, map_pixel, map_point, map_shows, open_game, shown_settings, speed_slider, toss_at,
+  toss_quickly, zoom_right_in,
+}
 import ../launch { Launch }
 import ../patch { Patch }
 import ./region { Region }

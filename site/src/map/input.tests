@@ -1,5 +1,8 @@
 import test_tabs { css }
-import ../helpers { click_in_place, open_game, point_to, shown_settings, speed_field, speed_ticks, spin_field, tap_at, toss_at }
+import ../helpers {
+  click_in_place, open_game, point_to, shown_settings, speed_field, speed_ticks, spin_field, tap_at,
+  toss_at,
+}
 
 with test_tabs
 

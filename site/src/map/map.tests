@@ -1,5 +1,7 @@
 import test_tabs { BrowserTab, css, wait }
-import ../helpers { map_point, map_shows, open_game, speed_slider, start_over, toss_at, toss_handful }
+import ../helpers {
+  map_point, map_shows, open_game, speed_slider, start_over, toss_at, toss_handful,
+}
 import ../launch { Launch }
 import ../toss { outcome }
 

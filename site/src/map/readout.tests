@@ -1,5 +1,9 @@
 import test_tabs { BoundingBox, BrowserTab, css, wait }
-import ../helpers { aim_at, click_in_place, map_point, open_game, open_with_a_patch, point_to, read_settings, saved_throws, shown_handful, shown_readout, shown_settings, shown_tally, speed_field, speed_slider, spin_field, start_over, toss_at, toss_handful, zoom_right_in }
+import ../helpers {
+  aim_at, click_in_place, map_point, open_game, open_with_a_patch, point_to, read_settings,
+  saved_throws, shown_handful, shown_readout, shown_settings, shown_tally, speed_field,
+  speed_slider, spin_field, start_over, toss_at, toss_handful, zoom_right_in,
+}
 
 with test_tabs
 

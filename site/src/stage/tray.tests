@@ -1,5 +1,8 @@
 import test_tabs { BrowserTab, css, wait }
-import ../helpers { Presser, aim_at, met_challenges, open_game, press, saved_throws, shown_button, shown_hand, shown_settings, shown_streak, shown_tally, shown_verdict, toss_at, toss_handful, won_medals }
+import ../helpers {
+  Presser, aim_at, met_challenges, open_game, press, saved_throws, shown_button, shown_hand,
+  shown_settings, shown_streak, shown_tally, shown_verdict, toss_at, toss_handful, won_medals,
+}
 import ../launch { Launch, Surface }
 import ../toss { outcome }
 
